@@ -1,0 +1,54 @@
+// Where the set is tuned, and how much of the band the picture shows. The needle stays in the
+// middle of the picture and the band slides under it, so to pan is to tune.
+import ../broadcast/air { highest_hz, lowest_hz }
+
+// The set hears whatever is nearer to the needle than this.
+pub const reach_hz = 4000
+
+pub const narrowest_span = 2 * reach_hz
+pub const widest_span = 320_000
+
+pub type Hz = Int where lowest_hz <= it <= highest_hz
+pub type Span = Int where narrowest_span <= it <= widest_span
+pub type Width = Int where 1 <= it <= 4096
+
+pub data Tuning { hz: Hz, span: Span }
+
+pub fn Tuning.turn_to(edit self, hz: Int) { @hz = hz.clamp(lowest_hz, highest_hz) }
+
+// Slides the band to the right by a fraction of the picture's width.
+pub fn Tuning.slide(edit self, fraction: F64) { @turn_to(@hz_at(0.5 - fraction)) }
+
+pub fn Tuning.zoom(edit self, scale: F64) {
+  @span = (F64(@span) / scale).to_int_clamped(narrowest_span, widest_span)
+}
+
+// The frequency that's this far across the picture, from 0 at the left to 1 at the right.
+pub fn Tuning.hz_at(self, across: F64) -> Int {
+  (F64(@hz) + (across - 0.5) * F64(@span)).round().to_int_clamped()
+}
+
+pub fn Tuning.across(self, hz: Int) -> F64 { 0.5 + F64(hz - @hz) / F64(@span) }
+
+pub fn Tuning.column(self, hz: Int, width: Width) -> Size? {
+  claim if result is some(column) { column < width }
+  claim if @hz - reach_hz < hz < @hz + reach_hz { result is not none }
+
+  left = @hz - @span / 2
+  if left <= hz < left + @span { (hz - left) * width / @span } else { none }
+}
+
+// The round frequencies to mark on the picture's scale, of which there are at most `most` + 1.
+pub fn Tuning.marks(self, most: Int) -> List<Int> {
+  steps = [100, 200, 500, 1000, 2000, 5000, 10_000, 20_000, 50_000]
+  step = steps.first_where(it => it * most >= @span) else 100_000
+  first = max(@hz_at(0.0), lowest_hz).ceil_div(step)
+  last = min(@hz_at(1.0), highest_hz) / step
+  List.filled_by(max(0, last - first + 1), i => (first + i) * step)
+}
+
+// A frequency in kHz, to the nearest tenth, such as "6,165.0".
+pub fn khz_text(hz: Int) -> Text {
+  tenths = (hz + 50) / 100
+  "{(tenths / 10).with_commas()}.{tenths % 10}"
+}
