@@ -1,0 +1,5 @@
+.waterfall {
+  display: block;
+  width: 100%;
+  height: 100%;
+}

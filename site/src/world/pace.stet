@@ -1,0 +1,31 @@
+// How the band's clock follows the real one.
+import json { Json }
+import ./ticks { Tick }
+
+// A first visit begins well after dark, a little before a call.
+const first_evening = ticks.at(21, 14)
+
+// A clock that's further behind than this hurries, and skips ticks to catch up.
+const most_lag = 2 * ticks.per_second
+
+// The band's clock is this many ticks ahead of the real one. It's saved, so that the stations carry
+// on while the page is closed.
+pub data Setting { lead: Int } where -1_000_000_000_000 < lead < 1_000_000_000_000
+pub Setting is Json
+
+fn real_tick(moment: Moment) -> Tick { moment.ms().floor_div(ticks.tick_ms) }
+
+pub fn Setting.new(first_visit: Moment) -> Setting {
+  Setting { lead: first_evening - real_tick(first_visit) }
+}
+
+pub fn Setting.tick_at(self, moment: Moment) -> Tick { real_tick(moment) + @lead }
+
+pub fn is_far_behind(shown: Tick, due: Tick) -> Bool { due - shown > most_lag }
+
+// The ticks to show next, when `shown` was the last one and it's now `due`.
+pub fn next_ticks(shown: Tick, due: Tick) -> List<Tick> {
+  if due < shown { return [due] }
+  if is_far_behind(shown, due) { return [shown + max(most_lag, (due - shown) / 12)] }
+  List.filled_by(due - shown, i => shown + 1 + i)
+}

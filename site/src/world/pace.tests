@@ -1,0 +1,18 @@
+test "a clock that's a little behind shows every tick that it missed" {
+  expect next_ticks(10, 10) == []
+  expect next_ticks(10, 13) == [11, 12, 13]
+}
+
+test "the band follows a real clock that's been set back" { expect next_ticks(9000, 13) == [13] }
+
+test "even a month's sleep is caught up within a few seconds" {
+  due = 30 * 24 * 3600 * ticks.per_second
+  var shown = 0
+  for _ in 0..7 * ticks.per_second { shown = next_ticks(shown, due).last() else shown }
+  expect shown == due
+}
+
+test "the first evening begins at 21:14, and an hour takes two minutes" {
+  now = Clock.now()
+  expect ticks.clock_text(Setting(now).tick_at(now + 2m)) == "22:14"
+}
