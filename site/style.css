@@ -26,3 +26,39 @@ body {
   margin-inline: auto;
   padding: 0 clamp(0.6rem, 1.6vw, 1.5rem) 3rem;
 }
+
+.masthead {
+  display: flex;
+  flex-wrap: wrap;
+  align-items: center;
+  gap: 0.4rem 0.8rem;
+  min-height: 4rem;
+  padding-block: 0.5rem;
+}
+
+.masthead h1 { margin-right: auto; font: italic 1.8rem var(--serif) }
+.clock { display: flex; align-items: baseline; gap: 0.6rem; color: var(--dim) }
+.clock b { color: var(--cream); font: 1.5rem var(--mono) }
+
+.desk {
+  display: grid;
+  grid-template-columns: minmax(0, 1fr) 21rem;
+  gap: 1.25rem;
+}
+
+.set {
+  position: relative;
+  display: flex;
+  flex-direction: column;
+  min-height: clamp(34rem, 100svh - 8.5rem, 56rem);
+  overflow: clip;
+  border: 1px solid var(--edge);
+  border-radius: 12px;
+  background: var(--panel);
+  box-shadow: 0 -10px 60px -20px #f0b55255;
+}
+
+@media (max-width: 64rem) {
+  .desk { grid-template-columns: minmax(0, 1fr) }
+  .set { min-height: 31rem }
+}

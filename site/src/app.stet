@@ -1,6 +1,8 @@
+import widgets/tooltips
 import ./broadcast/air { Air }
 import ./state/night
-import ./views/waterfall { Waterfall }
+import ./views/band { Band }
+import ./views/controls { Controls, WholeBand }
 import ./world/ticks
 
 // This runs on a timer, since a hidden tab gets no frames and someone may still be listening to it.
@@ -20,6 +22,9 @@ view Page() {
         <small>"Night {ticks.night_of(night.now)}"</small><b>{ticks.clock_text(night.now)}</b>
       </p>
     </header>
-    <main><Waterfall/></main>
+    <main class="desk">
+      <section class="set" aria-label="The radio"><WholeBand/><Band/><Controls/></section>
+    </main>
+    <tooltips.Tooltips/>
   </div>
 }

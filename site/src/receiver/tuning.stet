@@ -40,7 +40,7 @@ pub fn Tuning.column(self, hz: Int, width: Width) -> Size? {
 
 // The round frequencies to mark on the picture's scale, of which there are at most `most` + 1.
 pub fn Tuning.marks(self, most: Int) -> List<Int> {
-  steps = [100, 200, 500, 1000, 2000, 5000, 10_000, 20_000, 50_000]
+  steps = [1000, 2000, 5000, 10_000, 20_000, 50_000]
   step = steps.first_where(it => it * most >= @span) else 100_000
   first = max(@hz_at(0.0), lowest_hz).ceil_div(step)
   last = min(@hz_at(1.0), highest_hz) / step

@@ -1,4 +1,56 @@
 // The set's controls.
+import ../receiver/hearing
+import ../receiver/seeking
 import ../receiver/tuning { Tuning }
+import ./night
 
-pub var dial = Tuning { hz: 6_165_000, span: 160_000 }
+const glide_ms = 900.0
+
+pub var dial = Tuning { hz: 6_165_000, span: 120_000 }
+
+// Where the dial is turning to by itself.
+var heading: Int? = none
+
+pub live locked = hearing.locked_station(night.latest, @dial.hz)
+pub live signal = hearing.signal(night.latest, @dial.hz)
+
+pub fn turn_to(hz: Int) {
+  @heading = none
+  @dial.turn_to(hz)
+}
+
+pub fn slide(fraction: F64) {
+  @heading = none
+  @dial.slide(fraction)
+}
+
+pub fn zoom(scale: F64) { @dial.zoom(scale) }
+
+// Glides to a frequency, or to a station if there's one close to it.
+pub fn settle_near(hz: Int, within_hz: Int) {
+  @heading = seeking.nearest(night.latest, hz, within_hz) else hz
+}
+
+pub fn seek_up() {
+  @heading = seeking.next_above(night.latest, @heading else @dial.hz)
+}
+
+pub fn seek_down() {
+  @heading = seeking.next_below(night.latest, @heading else @dial.hz)
+}
+
+// The dial slows as it arrives, so that the whistle can be heard falling.
+task glide {
+  restart on @heading
+
+  goal = @heading else return
+  distance = F64(goal - @dial.hz)
+  began = await Window.next_frame()
+  var left = 1.0
+  while left > 0.0 {
+    left = max(0.0, 1.0 - (await Window.next_frame() - began) / glide_ms)
+    @dial.turn_to(goal - (distance * left.powi(3)).to_int_clamped())
+  }
+
+  @heading = none
+}

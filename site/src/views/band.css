@@ -1,0 +1,52 @@
+.band {
+  position: relative;
+  flex: 1;
+  min-height: 20rem;
+}
+
+.glass {
+  position: absolute;
+  inset: 0;
+  display: grid;
+  grid-template: 3.9rem minmax(0, 1fr) / minmax(0, 1fr);
+  overflow: clip;
+  background: #050812;
+  cursor: grab;
+  touch-action: pan-y;
+  user-select: none;
+}
+
+.glass:active { cursor: grabbing }
+
+.scale {
+  position: relative;
+  border-bottom: 1px solid #f0b55266;
+}
+
+.scale span {
+  position: absolute;
+  bottom: 0;
+  translate: -50%;
+  padding-bottom: 0.5rem;
+  background: linear-gradient(var(--amber) 0 0) bottom / 1px 0.45rem no-repeat;
+  color: var(--amber);
+  font: 0.7rem var(--mono);
+}
+
+.beyond {
+  position: absolute;
+  inset-block: 3.9rem 0;
+  background: repeating-linear-gradient(135deg, #050812 0 9px, #141b2c 9px 10px);
+}
+
+/* The pale window is what the set can hear. The needle stops above the picture, to hide none of it. */
+.needle {
+  position: absolute;
+  inset-block: 2rem 0;
+  left: 50%;
+  translate: -50%;
+  border-inline: 1px solid #f4e9d030;
+  background: linear-gradient(var(--needle) 0 0) top / 3px 2rem no-repeat, #f4e9d00b;
+}
+
+.needle.locked { --needle: var(--green) }

@@ -1,0 +1,94 @@
+// The picture, with its scale and its needle, and the gestures that move it.
+import extra/gestures
+import extra/zoomable/buttons { Buttons }
+import ../broadcast/air { highest_hz, lowest_hz }
+import ../receiver/tuning { reach_hz }
+import ../state/radio
+import ./waterfall { Waterfall }
+
+// A click or a drag that ends within this many pixels of a station settles on it.
+const click_slack = 16.0
+const drag_slack = 7.0
+
+type Gesture = press | drag | pinch
+
+fn turn_wheel(event: PointerEvent) {
+  motion = gestures.wheel(event)
+  if motion.dx.abs() > motion.dy.abs() {
+    radio.slide(motion.dx / event.width)
+  } else {
+    radio.zoom(gestures.wheel(event, always_zooms: true).scale)
+  }
+}
+
+fn settle_near(across: F64, slack: F64) {
+  radio.settle_near(radio.dial.hz_at(across), (slack * F64(radio.dial.span)).to_int_clamped())
+}
+
+fn percent(hz: Int) -> F64 {
+  (radio.dial.across(hz) * 100.0).clamp(0.0, 100.0).round_to(2)
+}
+
+pub view Band() {
+  var pointers = gestures.Pointers.new()
+  var gesture = Gesture.press
+
+  fn press(event: PointerEvent) {
+    @gesture = if @pointers.count() == 0 { :press } else { :pinch }
+    if event.button == 0 { @pointers.press(event) }
+  }
+
+  fn move(event: PointerEvent) {
+    motion = @pointers.move(event) else return
+
+    // Fingers never pinch evenly or lift together, so a pinch that panned would lose the station.
+    if @gesture == :pinch {
+      radio.zoom(motion.scale)
+    } else {
+      @gesture = :drag
+      radio.slide(motion.dx / event.width)
+    }
+  }
+
+  fn lift(event: PointerEvent) {
+    if @pointers.lift(event) {
+      settle_near(event.x / event.width, click_slack / event.width)
+    } else if @gesture == :drag {
+      settle_near(0.5, drag_slack / event.width)
+    }
+  }
+
+  <div class="band">
+    <div
+      class="glass"
+      on.pointerdown={press(event)}
+      on.pointermove={move(event)}
+      on.pointerup={lift(event)}
+      on.pointercancel={@pointers.cancel(event)}
+      on.wheel.prevent={turn_wheel(event)}
+    >
+      <Scale/>
+      <Waterfall/>
+      <div class="beyond" style.left="0" style.width="{percent(lowest_hz)}%"></div>
+      <div class="beyond" style.left="{percent(highest_hz)}%" style.right="0"></div>
+      <div
+        class="needle"
+        class.locked={radio.locked is not none}
+        style.width="{200.0 * F64(reach_hz) / F64(radio.dial.span)}%"
+      ></div>
+    </div>
+    <Buttons
+      can_zoom_in={radio.dial.span > tuning.narrowest_span}
+      can_zoom_out={radio.dial.span < tuning.widest_span}
+      on.zoom={radio.zoom(value)}
+    />
+  </div>
+}
+
+view Scale() {
+  <div class="scale" aria-hidden="true">
+    for hz in radio.dial.marks(8) {
+      <span style.left="{percent(hz)}%">{(hz / 1000).with_commas()}</span>
+    }
+  </div>
+}

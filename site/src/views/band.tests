@@ -1,0 +1,92 @@
+import test_tabs { BrowserTab, css, open_tab, wait }
+
+with test_tabs
+
+fn frequency(tab: BrowserTab) -> Text { tab.texts(css(".frequency b")).join("") }
+
+// The x of a point that's this far across the picture, which at first shows 6,105 to 6,225 kHz.
+fn x_at(tab: BrowserTab, across: F64) -> F64 { tab.bounding_box(css(".glass")).width * across }
+
+fn point(tab: BrowserTab, across: F64) { tab.point_at(css(".glass"), x_at(tab, across), 100.0) }
+
+test "dragging slides the band under the needle, and settles on a station that's close" {
+  tab = open_tab("/")
+  point(tab, 0.25)
+  tab.pointer_down()
+  point(tab, 0.505)
+  expect frequency(tab) == "6,134.4"
+  tab.pointer_up()
+  wait(1s)
+  expect frequency(tab) == "6,134.0"
+  point(tab, 0.9)
+  expect frequency(tab) == "6,134.0"
+}
+
+test "a click beside a signal tunes to it, unless a drag catches the dial on its way" {
+  tab = open_tab("/")
+  point(tab, 0.38)
+  tab.pointer_down()
+  tab.pointer_up()
+  wait(1s)
+  expect frequency(tab) == "6,150.0"
+  tab.click("Next station")
+  wait(100ms)
+  tab.type("Tuning", "6020000")
+  wait(1s)
+  expect frequency(tab) == "6,020.0"
+}
+
+test "zooming changes the scale and keeps the station" {
+  tab = open_tab("/")
+  expect tab.texts(css(".scale > span")) == ["6,120", "6,140", "6,160", "6,180", "6,200", "6,220"]
+  for _ in 0..3 { tab.click("Zoom in") }
+  expect tab.texts(css(".scale > span"))[..2] == ["6,158", "6,160"]
+  for _ in 0..9 { tab.scroll_by(css(".glass"), 0.0, -300.0) }
+  expect tab.is_disabled("Zoom in")
+  expect frequency(tab) == "6,165.0"
+}
+
+test "a lopsided pinch zooms without losing the station" {
+  tab = open_tab("/")
+  tab.finger_down(css(".glass"), 200.0, 100.0, finger: 1)
+  tab.finger_down(css(".glass"), 300.0, 100.0, finger: 2)
+  tab.finger_move(css(".glass"), 600.0, 100.0, finger: 2)
+  tab.finger_up(finger: 2)
+  tab.finger_move(css(".glass"), 230.0, 100.0, finger: 1)
+  tab.finger_up(finger: 1)
+  wait(1s)
+  expect tab.texts(css(".scale > span")).has("6,165")
+  expect frequency(tab) == "6,165.0"
+}
+
+test "seeking passes over stations that aren't coming through, and wraps round" {
+  tab = open_tab("/")
+  tab.click("Next station")
+  tab.click("Next station")
+  wait(1s)
+  expect frequency(tab) == "6,238.0"
+  tab.click("Next station")
+  wait(1s)
+  expect frequency(tab) == "6,012.0"
+  tab.click("Previous station")
+  wait(1s)
+  expect frequency(tab) == "6,238.0"
+}
+
+test "a station is a bright line in the picture, which moves with the dial" {
+  tab = open_tab("/")
+  tab.type("Tuning", "6180000")
+  wait(100ms)
+  for y in [5.0, 300.0] {
+    expect tab.color_at(css(".waterfall"), x_at(tab, 0.25), y).r > 200  // Meridian Standard.
+    expect tab.color_at(css(".waterfall"), x_at(tab, 0.75), y).r < 70   // Bayou Midnight is closed.
+  }
+}
+
+test "the meter rises on a station, and falls between two" {
+  tab = open_tab("/")
+  tab.type("Tuning", "6012000")
+  expect tab.attribute(css(".meter"), "aria-label") == "Signal 8 of 9"  // It is in a slight fade.
+  tab.type("Tuning", "6035000")
+  expect tab.attribute(css(".meter"), "aria-label") == "Signal 0 of 9"
+}

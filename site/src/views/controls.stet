@@ -1,0 +1,89 @@
+// The dial of the whole band, and the row of controls under the picture.
+import icons { Icon }
+import ../broadcast/air { highest_hz, lowest_hz }
+import ../receiver/seeking
+import ../receiver/tuning
+import ../state/night
+import ../state/radio
+import ../world/stations { stations }
+
+fn percent(hz: Int) -> F64 {
+  (100.0 * F64(hz - lowest_hz) / F64(highest_hz - lowest_hz)).clamp(0.0, 100.0).round_to(2)
+}
+
+pub view WholeBand() {
+  <div class="whole-band">
+    <div class="face" aria-hidden="true">
+      <div
+        class="window"
+        style.left="{percent(radio.dial.hz_at(0.0))}%"
+        style.right="{100.0 - percent(radio.dial.hz_at(1.0))}%"
+      ></div>
+      for hz in lowest_hz..=highest_hz by 50_000 {
+        <span style.left="{percent(hz)}%">{(hz / 1000).with_commas()}</span>
+      }
+      for id in seeking.arriving(night.latest) {
+        <i
+          style.left="{percent(stations[id].hz())}%"
+          style.width="{4 + night.latest.strengths[id] / 12}px"
+        ></i>
+      }
+    </div>
+    <input
+      type="range"
+      aria-label="Tuning"
+      aria-valuetext="{tuning.khz_text(radio.dial.hz)} kilohertz"
+      min={lowest_hz}
+      max={highest_hz}
+      step="100"
+      value={Int(radio.dial.hz)}
+      on.input={radio.turn_to(value)}
+      on.pointerup={radio.settle_near(radio.dial.hz, 3000)}
+    />
+  </div>
+}
+
+pub view Controls() {
+  <div class="controls">
+    <Meter/>
+    <div class="tuner">
+      <button
+        class="icon"
+        aria-label="Previous station"
+        data-tip="Previous station"
+        on.click={radio.seek_down()}
+      >
+        <Icon name={icons.chevrons_left}/>
+      </button>
+      <p class="frequency"><b>{tuning.khz_text(radio.dial.hz)}</b>" kHz"</p>
+      <button
+        class="icon"
+        aria-label="Next station"
+        data-tip="Next station"
+        on.click={radio.seek_up()}
+      >
+        <Icon name={icons.chevrons_right}/>
+      </button>
+    </div>
+  </div>
+}
+
+view Meter() {
+  live reading = 9.0 * radio.signal.sqrt()
+
+  <svg
+    class="meter"
+    viewBox="-70 -112 140 52"
+    role="img"
+    aria-label="Signal {@reading.to_fixed(0)} of 9"
+  >
+    for mark in 0..=9 {
+      <g transform="rotate({mark * 8 - 36})">
+        <line y1="-96" y2="-90"/>
+        if mark % 2 == 1 { <text y="-99">"{mark}"</text> }
+      </g>
+    }
+    <text y="-67">"SIGNAL"</text>
+    <line class="pointer" y2="-98" transform="rotate({(@reading * 8.0 - 36.0).round_to(1)})"/>
+  </svg>
+}
