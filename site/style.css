@@ -21,7 +21,11 @@ body {
   color: var(--cream);
 }
 
+h1, h2, h3, p { margin: 0 }
+
 .page {
+  background: none;
+  color: inherit;
   max-width: 120rem;
   margin-inline: auto;
   padding: 0 clamp(0.6rem, 1.6vw, 1.5rem) 3rem;

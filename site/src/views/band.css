@@ -39,14 +39,14 @@
   background: repeating-linear-gradient(135deg, #050812 0 9px, #141b2c 9px 10px);
 }
 
-/* The pale window is what the set can hear. The needle stops above the picture, to hide none of it. */
+/* The set hears what lies between the borders. The needle stops above the picture, to hide none of it. */
 .needle {
   position: absolute;
   inset-block: 2rem 0;
   left: 50%;
   translate: -50%;
   border-inline: 1px solid #f4e9d030;
-  background: linear-gradient(var(--needle) 0 0) top / 3px 2rem no-repeat, #f4e9d00b;
+  background: linear-gradient(var(--needle) 0 0) top / 3px 2rem no-repeat;
 }
 
 .needle.locked { --needle: var(--green) }

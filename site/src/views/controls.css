@@ -10,8 +10,8 @@
   position: absolute;
   inset: 0 1.8rem;
   background:
-    linear-gradient(90deg, currentcolor 1px, transparent 0) left bottom / calc(100% / 30) 8px repeat-x,
-    linear-gradient(90deg, #3a220888 1px, transparent 0) left bottom / calc(100% / 150) 4px repeat-x;
+    repeating-linear-gradient(90deg, currentcolor 0 1px, transparent 0 calc(100% / 30)) bottom / 100% 8px no-repeat,
+    repeating-linear-gradient(90deg, #3a220888 0 1px, transparent 0 calc(100% / 150)) bottom / 100% 4px no-repeat;
 }
 
 .face > * { position: absolute }
@@ -32,8 +32,10 @@
   --pointer: linear-gradient(#c2260c 0 0) center / 3px 100% no-repeat;
 }
 
-.whole-band input::-webkit-slider-thumb { appearance: none; width: 16px; height: 3.1rem; background: var(--pointer) }
-.whole-band input::-moz-range-thumb { width: 16px; height: 3.1rem; border: 0; background: var(--pointer) }
+.whole-band input::-webkit-slider-runnable-track { height: 100%; background: none }
+.whole-band input::-webkit-slider-thumb { all: unset; width: 16px; height: 3.1rem; background: var(--pointer) }
+.whole-band input::-moz-range-track, .whole-band input::-moz-range-progress { background: none }
+.whole-band input::-moz-range-thumb { all: unset; width: 16px; height: 3.1rem; background: var(--pointer) }
 
 .controls {
   display: grid;
