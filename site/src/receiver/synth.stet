@@ -1,0 +1,97 @@
+// Turns the air into samples. It counts the ticks for itself, so that a busy page can't make the
+// music stumble, and the page only has to keep it informed.
+import ../broadcast/air { Air }
+import ../broadcast/dice { Dice }
+import ../world/ticks { Tick }
+import ./hearing { Tone }
+import ./oscillator { Oscillator }
+import ./tuning { Hz }
+
+pub const sample_rate = 24_000
+const samples_per_tick = sample_rate / ticks.per_second
+
+// Its count may differ from the page's by this much before it's put right.
+const most_drift = 4
+
+// `tick` is the one that the picture has reached.
+pub data Knobs { tick: Tick, needle: Hz, volume: F64 }
+
+pub type Synth {
+  knobs: Knobs,
+  next_tick: Tick,
+  samples_left: Int = 0,
+  oscillators: List<Oscillator> = [],
+  gain: F64 = 1.0,
+  volume: F64 = 0.0,
+  crash: F64 = 0.0,
+  hiss: F64 = 0.0,
+  dice: Dice = Dice(0),
+}
+
+pub fn Synth.new(knobs: Knobs) -> Synth { Synth { knobs, next_tick: knobs.tick + 1 } }
+
+pub fn Synth.set(edit self, knobs: Knobs) {
+  @knobs = knobs
+  if (@next_tick - 1 - knobs.tick).abs() > most_drift { @next_tick = knobs.tick + 1 }
+}
+
+pub fn Synth.fill(edit self, edit samples: [F32]) {
+  for edit sample in samples {
+    if @samples_left == 0 { @begin_tick() }
+    @samples_left -= 1
+    var sum = @gain * @next_static()
+    for edit oscillator in @oscillators { sum += oscillator.next() }
+    @volume += (@knobs.volume - @volume) * 0.002
+    sample = F32(@volume * limited(sum))
+  }
+}
+
+fn Synth.begin_tick(edit self) {
+  now = Air.at(@next_tick)
+  (@next_tick, @samples_left) = (now.tick + 1, samples_per_tick)
+  (@crash, @dice) = (now.crash, Dice(now.tick))
+
+  // The set turns itself up as a signal fades, which is why the hiss swells and sinks.
+  wanted = 1.0 / (hearing.signal(now, @knobs.needle) + 0.2)
+  @gain += (wanted - @gain) * (if wanted < @gain { 0.8 } else { 0.08 })
+
+  // A carrier is far stronger than its music, so its whistle has to be tamed.
+  is_locked = hearing.locked_station(now, @knobs.needle) is not none
+  @play(hearing.tones(now, @knobs.needle), if is_locked { @gain } else { 0.35 * @gain })
+}
+
+fn Synth.play(edit self, tones: [Tone], gain: F64) {
+  samples = F64(samples_per_tick)
+  @oscillators.retain(oscillator => not oscillator.is_silent())
+  for edit oscillator in @oscillators { oscillator.release(samples) }
+  for tone in merged(tones) {
+    step = F64(tone.pitch) / F64(sample_rate)
+    at = @oscillators.find_where(it => it.voice == tone.line.voice) else @oscillators.size
+    if at == @oscillators.size { @oscillators.push(Oscillator(tone.line.voice, step)) }
+    @oscillators[at].aim(step, tone.loudness * gain, samples)
+  }
+}
+
+// Tones of one pitch share an oscillator, since two might cancel each other.
+fn merged(tones: [Tone]) -> List<Tone> {
+  var by_pitch = Map<Int, Tone>()
+  for tone in tones {
+    by_pitch.get_or_insert(tone.pitch, Tone { ..tone, loudness: 0.0 }).loudness += tone.loudness
+  }
+
+  by_pitch.values()
+}
+
+// A crash is a burst of louder hiss, with pops in it.
+fn Synth.next_static(edit self) -> F64 {
+  white = 2.0 * @dice.at(@samples_left).fraction() - 1.0
+  pop = if white.abs() > 0.99 { 5.0 } else { 1.0 }
+  @hiss += (white * (0.06 + 0.4 * @crash * pop) - @hiss) * 0.3
+  @hiss
+}
+
+// Rounds off the peaks, as a tube does.
+fn limited(sum: F64) -> F64 {
+  x = (0.4 * sum).clamp(-1.0, 1.0)
+  1.45 * (x - x * x * x / 3.0)
+}

@@ -1,0 +1,94 @@
+import math { tau }
+import ../broadcast/calls
+import ../world/stations { station_count, stations }
+import ../world/ticks { at }
+
+fn tuned(first_tick: Tick, needle: Int) -> Synth {
+  Synth(Knobs { tick: first_tick - 1, needle: Hz(needle), volume: 1.0 })
+}
+
+fn Synth.record(edit self, tick_count: Size) -> List<F32> {
+  var samples = List.filled(tick_count * samples_per_tick, F32(0.0))
+  @fill(edit samples)
+  samples
+}
+
+// How much of one pitch there is in some samples, by one term of a Fourier transform.
+fn amount_of(hz: F64, samples: [F32]) -> F64 {
+  var real = 0.0, imaginary = 0.0
+  for i, sample in samples {
+    angle = tau * hz * F64(i) / F64(sample_rate)
+    real += F64(sample) * angle.cos()
+    imaginary += F64(sample) * angle.sin()
+  }
+
+  2.0 * real.hypot(imaginary) / F64(samples.size)
+}
+
+fn loudest_hz(samples: [F32]) -> Int? {
+  List.filled_by(160, i => 25 * (i + 1)).max_by(hz => amount_of(F64(hz), samples))
+}
+
+fn power(samples: [F32]) -> F64 { math.sum_of(samples, it => F64(it * it)) / F64(samples.size) }
+
+test "each station's signature can be read back out of the samples" {
+  station = stations[each(0..station_count)]
+  call = List.filled_by(72, i => i * calls.interval).max_by(tick => station.strength(tick))
+    else panic("a day has calls")
+  var synth = tuned(call, station.hz())
+  pitches = List.filled_by(48, i => 52 + i)
+  for note in station.signature.notes {
+    attack = synth.record(note.beats * calls.beat_ticks)[..3 * samples_per_tick].list()
+    expect pitches.max_by(it => amount_of(440.0 * (F64(it - 69) / 12.0).exp2(), attack))
+      == note.pitch
+  }
+}
+
+test "a station that's 1,300 Hz from the needle whistles at 1,300 Hz" {
+  var synth = tuned(at(21, 10), 6_135_300)
+  expect loudest_hz(synth.record(5)) == 1300
+}
+
+test "a broadcast has carried on when the set comes back to it" {
+  var stayed = tuned(at(21, 10), 6_012_000), strayed = tuned(at(21, 10), 6_012_000)
+  _ = strayed.record(10)
+  strayed.set(Knobs { tick: at(21, 10) + 9, needle: 6_134_000, volume: 1.0 })
+  _ = strayed.record(60)
+  strayed.set(Knobs { tick: at(21, 10) + 69, needle: 6_012_000, volume: 1.0 })
+  _ = strayed.record(10)
+  _ = stayed.record(80)
+  for _ in 0..12 {
+    expect loudest_hz(strayed.record(2)) == loudest_hz(stayed.record(2))
+  }
+}
+
+test "it rides out a late message, but follows a jump in time" {
+  var synth = tuned(100, 6_012_000)
+  _ = synth.record(3)
+  synth.set(Knobs { ..synth.knobs, tick: 100 })
+  expect synth.next_tick == 103
+  synth.set(Knobs { ..synth.knobs, tick: 3100 })
+  expect synth.next_tick == 3101
+}
+
+test "an empty channel hisses, and is louder in a crash" {
+  crash = List.filled_by(2000, i => at(21, 0) + i).first_where(tick => Air.at(tick).crash > 0.5)
+    else panic("there's lightning every night")
+  var synth = tuned(crash - 20, 6_035_000)
+  _ = synth.record(19)
+  hiss = power(synth.record(1))
+  expect hiss > 0.0 and power(synth.record(1)) > 4.0 * hiss
+}
+
+test "the sound never clips, however the dial is spun" (tick: u32, needles: [Hz; 6]) {
+  var synth = tuned(tick, 6_012_000)
+  for needle in needles {
+    expect synth.record(2).all(sample => sample.abs() < 1.0)
+    synth.set(Knobs { ..synth.knobs, needle })
+  }
+}
+
+test "with the volume down it's silent" {
+  var synth = Synth(Knobs { tick: at(21, 0), needle: 6_012_000, volume: 0.0 })
+  expect power(synth.record(5)) == 0.0
+}
