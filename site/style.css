@@ -31,19 +31,6 @@ h1, h2, h3, p { margin: 0 }
   padding: 0 clamp(0.6rem, 1.6vw, 1.5rem) 3rem;
 }
 
-.masthead {
-  display: flex;
-  flex-wrap: wrap;
-  align-items: center;
-  gap: 0.4rem 0.8rem;
-  min-height: 4rem;
-  padding-block: 0.5rem;
-}
-
-.masthead h1 { margin-right: auto; font: italic 1.8rem var(--serif) }
-.clock { display: flex; align-items: baseline; gap: 0.6rem; color: var(--dim) }
-.clock b { color: var(--cream); font: 1.5rem var(--mono) }
-
 .desk {
   display: grid;
   grid-template-columns: minmax(0, 1fr) 21rem;

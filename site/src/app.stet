@@ -3,6 +3,7 @@ import ./broadcast/air { Air }
 import ./state/night
 import ./views/band { Band }
 import ./views/controls { Controls, WholeBand }
+import ./views/masthead { Masthead }
 import ./world/ticks
 
 // This runs on a timer, since a hidden tab gets no frames and someone may still be listening to it.
@@ -16,12 +17,7 @@ task keep_time {
 
 view Page() {
   <div class="page dark">
-    <header class="masthead">
-      <h1>"Along the Night Dial"</h1>
-      <p class="clock">
-        <small>"Night {ticks.night_of(night.now)}"</small><b>{ticks.clock_text(night.now)}</b>
-      </p>
-    </header>
+    <Masthead/>
     <main class="desk">
       <section class="set" aria-label="The radio"><WholeBand/><Band/><Controls/></section>
     </main>

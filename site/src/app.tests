@@ -11,3 +11,34 @@ test "the clock starts in the evening, and carries on while the page is closed" 
   wait(50m)
   expect open_tab("/").texts(css(".clock > *")) == ["Night 2", "22:15"]
 }
+
+test "dozing twice in a hurry passes two hours, which a reload doesn't undo" {
+  tab = open_tab("/")
+  tab.click("Doze an hour")
+  tab.click("Doze an hour")
+  wait(2s)
+  expect tab.texts(css(".clock b")) == ["23:15"]
+  tab.reload()
+  expect tab.texts(css(".clock b")) == ["23:15"]
+}
+
+test "the day can be slept through, and a second press doesn't oversleep" {
+  tab = open_tab("/")
+  expect not tab.is_visible("Sleep until dusk")
+  for _ in 0..10 { tab.click("Doze an hour") }
+  wait(4s)
+  expect tab.texts(css(".clock > *")) == ["Daylight", "07:16"]
+  tab.double_click("Sleep until dusk")
+  wait(4s)
+  expect tab.texts(css(".clock > *")) == ["Night 2", "17:02"]
+}
+
+test "the welcome goes for good once the set is switched on" {
+  tab = open_tab("/")
+  tab.click("Switch on and listen")
+  wait(1s)
+  expect tab.attribute("Power", "aria-pressed") == "true"
+  tab.click("Power")
+  expect tab.attribute("Power", "aria-pressed") == "false"
+  expect not tab.is_visible("Switch on and listen")
+}

@@ -26,6 +26,11 @@ pub fn begin() {
   for tick in last - history_size + 1..=last { record(Air.at(tick)) }
 }
 
+// Time only goes forward, so a tick that has already passed changes nothing.
+pub fn skip_to(tick: Tick) {
+  @setting.set(Setting { lead: @setting.value.lead + max(0, tick - due()) })
+}
+
 pub fn next_ticks() -> List<Tick> {
   @is_hurrying = pace.is_far_behind(@now, due())
   pace.next_ticks(@now, due())

@@ -5,6 +5,7 @@ import ../broadcast/air { highest_hz, lowest_hz }
 import ../receiver/tuning { reach_hz }
 import ../state/radio
 import ./waterfall { Waterfall }
+import ./welcome { Welcome }
 
 // A click or a drag that ends within this many pixels of a station settles on it.
 const click_slack = 16.0
@@ -77,6 +78,7 @@ pub view Band() {
         style.width="{200.0 * F64(reach_hz) / F64(radio.dial.span)}%"
       ></div>
     </div>
+    <Welcome/>
     <Buttons
       can_zoom_in={radio.dial.span > tuning.narrowest_span}
       can_zoom_out={radio.dial.span < tuning.widest_span}

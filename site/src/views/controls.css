@@ -50,6 +50,11 @@
 .frequency { color: var(--dim); white-space: nowrap }
 .frequency b { color: var(--amber); font: 2rem var(--mono); text-shadow: 0 0 18px #f0b55288 }
 
+.loudness { display: flex; align-items: center; justify-content: end; gap: 0.7rem; color: var(--dim) }
+.loudness input { width: 6.5rem }
+.power { border-radius: 50% }
+.power[aria-pressed="true"] { color: var(--green); box-shadow: 0 0 0 1px var(--green), 0 0 14px #6fe0b066 }
+
 .meter {
   width: 8.5rem;
   border-radius: 6px;

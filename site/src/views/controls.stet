@@ -5,6 +5,7 @@ import ../receiver/seeking
 import ../receiver/tuning
 import ../state/night
 import ../state/radio
+import ../state/speaker
 import ../world/stations { stations }
 
 fn percent(hz: Int) -> F64 {
@@ -63,6 +64,26 @@ pub view Controls() {
         on.click={radio.seek_up()}
       >
         <Icon name={icons.chevrons_right}/>
+      </button>
+    </div>
+    <div class="loudness">
+      <Icon name={icons.volume_2}/>
+      <input
+        type="range"
+        aria-label="Volume"
+        min="0"
+        max="100"
+        value={speaker.volume}
+        on.input={speaker.set_volume(value)}
+      />
+      <button
+        class="icon power"
+        aria-label="Power"
+        data-tip="Power"
+        aria-pressed={speaker.is_on}
+        on.click={speaker.flip_switch()}
+      >
+        <Icon name={icons.power}/>
       </button>
     </div>
   </div>

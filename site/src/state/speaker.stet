@@ -1,0 +1,69 @@
+// The set's switch and its loudspeaker.
+import browser
+import sound
+import ../receiver/synth { Knobs, Synth }
+import ./night
+import ./radio
+
+pub var is_on = false
+pub var is_broken = false
+pub var volume = 70
+
+// A browser allows sound only after a click or a key press, so this waits for the switch.
+var audio: AudioContext? = none
+
+// The picture skips ticks while time hurries, so the sound is hushed.
+live knobs = Knobs {
+  tick: night.now,
+  needle: radio.dial.hz,
+  volume: if night.is_hurrying { 0.0 } else { (F64(@volume) / 100.0).powi(2) },
+}
+
+pub fn set_volume(percent: Int) { @volume = percent }
+
+pub fn switch_on() {
+  if @audio is none and window.supports("AudioContext") {
+    @audio = AudioContext(sample_rate: synth.sample_rate)
+  }
+
+  @is_on = true
+  follow_switch()
+}
+
+pub fn switch_off() {
+  @is_on = false
+  follow_switch()
+}
+
+pub fn flip_switch() {
+  if @is_on { switch_off() } else { switch_on() }
+}
+
+action follow_switch() {
+  overlap if running
+
+  context = @audio else return
+  if @is_on { await context.resume() } else { await context.suspend() }
+}
+
+task play {
+  run while @is_on
+
+  @is_broken = false
+  await keep_playing()
+  @is_broken = true
+}
+
+// This only returns if the browser can't make the sound.
+fn keep_playing() {
+  context = @audio else return
+  first = @knobs
+  var (node, kept, _) =
+    await sound.keep_ahead(context, () => Synth(first), Synth.fill, ahead: 80ms) else return
+  node.connect(context.destination)
+  loop {
+    sent = @knobs
+    await kept.run((edit it) => it.set(sent))
+    await until @knobs != sent
+  }
+}
