@@ -1,0 +1,64 @@
+// The cards that the listener has earned.
+import json { Json }
+import ../world/stations { StationId, station_ids, stations }
+import ../world/ticks { Tick }
+import ./notes { Notes }
+
+const choice_count = 4
+
+// A card names its station by call sign, so that saved cards outlast a change to the list.
+pub data Card { call_sign: Text, heard_at: Tick }
+pub Card is Json
+
+pub type Logbook { pub readonly cards: List<Card> }
+  // No station sends two cards.
+  // allow(slow-guard): there are only twenty stations.
+  claim every later in 0..@cards.size {
+    every earlier in 0..later { @cards[earlier].call_sign != @cards[later].call_sign }
+  }
+
+pub Logbook is Json
+
+pub fn Logbook.new() -> Logbook { Logbook { cards: [] } }
+
+pub fn Logbook.card_from(self, id: StationId) -> Card? {
+  @cards.first_where(card => card.call_sign == stations[id].call_sign)
+}
+
+pub fn Logbook.has(self, id: StationId) -> Bool {
+  @cards.any(card => card.call_sign == stations[id].call_sign)
+}
+
+// The listener says that the station they `heard` is the one they `named`.
+pub data Report { heard: StationId, named: StationId, heard_at: Tick }
+
+// Returns whether the report earned a card.
+pub fn Logbook.send(edit self, report: Report, notes: Notes) -> Bool {
+  claim result
+    == (report.named == report.heard
+      and notes.is_whole(report.heard)
+      and not (old self).has(report.heard))
+  claim if result { @has(report.heard) and @cards.size == old @cards.size + 1 }
+  claim if not result { identical(self, old self) }
+
+  // No report, right or wrong, loses or alters a card.
+  claim every i, card in old @cards { @cards.get(i) == card }
+
+  if report.named != report.heard or not notes.is_whole(report.heard) or @has(report.heard) {
+    return false
+  }
+
+  @cards.push(Card { call_sign: stations[report.heard].call_sign, heard_at: report.heard_at })
+  true
+}
+
+// The stations to choose among, by name. The others are its neighbors, so that the globe doesn't
+// give the answer away, and are ones that haven't been logged for as long as there are any.
+pub fn Logbook.choices(self, heard: StationId) -> List<StationId> {
+  ranked = station_ids.sorted_by(id => {
+    apart = (stations[id].position - stations[heard].position).length()
+    (id != heard, @has(id), (apart * 1000.0).to_int_clamped())
+  })
+
+  ranked[..choice_count].sorted_by(id => stations[id].name)
+}
