@@ -1,9 +1,12 @@
 import widgets/tooltips
 import ./broadcast/air { Air }
+import ./state/desk
 import ./state/night
+import ./state/speaker
 import ./views/band { Band }
 import ./views/controls { Controls, WholeBand }
 import ./views/masthead { Masthead }
+import ./views/notepad { Notepad }
 import ./world/ticks
 
 // This runs on a timer, since a hidden tab gets no frames and someone may still be listening to it.
@@ -11,7 +14,11 @@ task keep_time {
   night.begin()
   loop {
     await sleep(Duration.from_ms(ticks.tick_ms - Clock.now().ms().floor_mod(ticks.tick_ms)))
-    for tick in night.next_ticks() { night.record(Air.at(tick)) }
+    for tick in night.next_ticks() {
+      now = Air.at(tick)
+      if speaker.is_on and not night.is_hurrying { desk.listen(now) }
+      night.record(now)
+    }
   }
 }
 
@@ -20,6 +27,7 @@ view Page() {
     <Masthead/>
     <main class="desk">
       <section class="set" aria-label="The radio"><WholeBand/><Band/><Controls/></section>
+      <div class="beside"><Notepad/></div>
     </main>
     <tooltips.Tooltips/>
   </div>

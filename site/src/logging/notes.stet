@@ -6,6 +6,7 @@ import ../receiver/hearing
 import ../receiver/tuning { Hz }
 import ../world/reception { readable }
 import ../world/stations { StationId, stations }
+import ../world/tune { Note }
 
 pub type Notes { heard: Set<(StationId, Int)> }
 
@@ -13,7 +14,14 @@ pub fn Notes.new() -> Notes { Notes { heard: Set() } }
 
 pub fn Notes.has(self, id: StationId, position: Int) -> Bool { @heard.has((id, position)) }
 
-pub fn Notes.count(self, id: StationId) -> Int { @heard.count(it => it.0 == id) }
+pub fn Notes.taken_from(self, id: StationId) -> List<Note> {
+  var taken = List<Note>()
+  for position, note in stations[id].signature.notes {
+    if @has(id, position) { taken.push(note) }
+  }
+
+  taken
+}
 
 pub fn Notes.is_whole(self, id: StationId) -> Bool {
   claim result == every position in 0..stations[id].signature.notes.size { @has(id, position) }

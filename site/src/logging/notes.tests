@@ -10,7 +10,9 @@ fn Notes.listen_from(edit self, from: Tick, until: Tick, needle: Hz = 6_165_000)
 test "a tune that's joined late is finished at the next call" {
   var notes = Notes()
   notes.listen_from(at(21, 0) + 27, at(21, 20))
-  expect notes.count(karafuu) == 7 and not notes.has(karafuu, 2) and not notes.is_whole(karafuu)
+  expect notes.taken_from(karafuu).size == 7
+    and not notes.has(karafuu, 2)
+    and not notes.is_whole(karafuu)
   notes.listen_from(at(21, 20), at(21, 20) + 19)
   expect notes.is_whole(karafuu)
 }
@@ -29,5 +31,5 @@ test "tearing up one tune leaves the others" {
   notes.listen_from(at(21, 0), at(21, 4))
   notes.listen_from(at(21, 20), at(21, 24), needle: 6_012_000)
   notes.tear_up(karafuu)
-  expect notes.count(karafuu) == 0 and notes.is_whole(0)
+  expect notes.taken_from(karafuu).is_empty() and notes.is_whole(0)
 }

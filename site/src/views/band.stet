@@ -4,6 +4,7 @@ import extra/zoomable/buttons { Buttons }
 import ../broadcast/air { highest_hz, lowest_hz }
 import ../receiver/tuning { reach_hz }
 import ../state/radio
+import ./tags { Tags }
 import ./waterfall { Waterfall }
 import ./welcome { Welcome }
 
@@ -89,6 +90,7 @@ pub view Band() {
 
 view Scale() {
   <div class="scale" aria-hidden="true">
+    <Tags/>
     for hz in radio.dial.marks(8) {
       <span style.left="{percent(hz)}%">{(hz / 1000).with_commas()}</span>
     }

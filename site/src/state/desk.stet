@@ -1,0 +1,45 @@
+// The listener's notepad and logbook.
+import storage
+import ../broadcast/air { Air }
+import ../logging/logbook { Logbook, Report }
+import ../logging/notes { Notes }
+import ../receiver/hearing
+import ../world/stations { StationId }
+import ../world/ticks { Tick }
+import ./radio
+
+live saved = storage.slot("night-dial.logbook", Logbook())
+pub live log = @saved.value
+
+pub var pad = Notes()
+var finished_at = Map<StationId, Tick>()
+var last_heard: StationId? = none
+
+// The last report, if it was wrong.
+pub var mistake: Report? = none
+
+// The station that the notepad is open at. A whole tune stays there if its station fades away.
+pub live subject: StationId? = match @last_heard {
+  some(id) if radio.locked is none and @pad.is_whole(id) and not @log.has(id) => id
+  else => radio.locked
+}
+
+pub fn listen(now: Air) {
+  id = hearing.locked_station(now, radio.dial.hz) else return
+  @last_heard = id
+  if @pad.is_whole(id) { return }
+  @pad.listen(now, radio.dial.hz)
+  if @pad.is_whole(id) { @finished_at[id] = now.tick }
+}
+
+// A wrong name costs the notes, so that guessing is slower than listening.
+pub fn identify(heard: StationId, named: StationId) {
+  report = Report { heard, named, heard_at: @finished_at.get(heard) else return }
+  taken_down = @pad
+  if @saved.change(it => it.send(report, taken_down)) {
+    @mistake = none
+  } else {
+    @mistake = report
+    @pad.tear_up(heard)
+  }
+}

@@ -1,0 +1,106 @@
+// The pad beside the set, which says what's being heard and what to do next.
+import icons { Icon }
+import ../broadcast/air
+import ../broadcast/calls
+import ../receiver/seeking
+import ../receiver/tuning { reach_hz }
+import ../state/desk
+import ../state/night
+import ../state/radio
+import ../state/speaker
+import ../world/reception { readable }
+import ../world/stations { StationId, stations }
+import ../world/ticks
+import ./staff { Staff, WholeTune }
+
+pub view Notepad() {
+  <section class="notepad" aria-label="Notepad" tabindex="-1">
+    match desk.subject {
+      none => <BetweenStations/>
+      some(id) if desk.log.has(id) => <Known id={id}/>
+      some(id) if desk.pad.is_whole(id) => <Choices id={id}/>
+      some(id) => <Unknown id={id}/>
+    }
+  </section>
+}
+
+view BetweenStations() {
+  if seeking.nearest(night.latest, radio.dial.hz, reach_hz) is some(hz) {
+    <h2>"A whistle"</h2>
+    <p>
+      "There's a station a little {if hz > radio.dial.hz { "higher" } else { "lower" }} on the dial. Its whistle falls as you close in."
+    </p>
+  } else {
+    <h2>"Between stations"</h2>
+    <p>
+      "Click a bright thread to tune to it. Far stations come through only when it's dark all the way to them."
+    </p>
+  }
+}
+
+view Known(id: StationId) {
+  live station = stations[id]
+
+  <h2>{@station.name}</h2>
+  <p class="facts">"{@station.place} · {@station.km().with_commas()} km"<Echo id={id}/></p>
+  <WholeTune tune={@station.signature}/>
+  <p>"{@station.about}. On the air {@station.hours_text()}."</p>
+}
+
+view Echo(id: StationId) {
+  if air.echo_delay(stations[id], night.now) is not none { " · with an echo" }
+}
+
+view Unknown(id: StationId) {
+  <h2>"Who is this?"</h2>
+  <p class="facts">"{stations[id].khz.with_commas()} kHz"<Echo id={id}/></p>
+  <Staff tune={stations[id].signature} notes={desk.pad.taken_from(id)}/>
+  if desk.mistake is some(report) and report.heard == id {
+    <p class="mistake" role="alert">"That wasn't {stations[report.named].name}. Listen again."</p>
+  }
+  <Advice id={id}/>
+}
+
+view Advice(id: StationId) {
+  live call = calls.next_after(night.now)
+
+  if not speaker.is_on {
+    <p class="advice">
+      "Switch the set on to take down its signature tune. Name the station, and it will send you a card."
+    </p>
+  } else if night.latest.strengths[id] < readable {
+    <p class="advice">"It's too faint to make out just now."</p>
+  } else if calls.note_at(stations[id], night.now) is not none {
+    <p class="advice">"That's its signature tune. Stay tuned while it's taken down…"</p>
+  } else if stations[id].outlook(@call) != :clear {
+    <p class="advice">"It will be gone before it calls again. The handbook has its hours."</p>
+  } else {
+    seconds = (@call - night.now).ceil_div(ticks.per_second)
+    <p class="advice">
+      "It plays its signature tune at {ticks.clock_text(@call)}, in {seconds.with_noun("second", "seconds")}."
+    </p>
+    <button class="plain stamp" on.click={night.skip_to(@call - 2 * ticks.per_second)}>
+      <Icon name={icons.fast_forward}/>"Skip the wait"
+    </button>
+  }
+}
+
+view Choices(id: StationId) {
+  <h2>"Whose tune was that?"</h2>
+  <WholeTune tune={stations[id].signature}/>
+  <ul class="choices">
+    for choice in desk.log.choices(id) {
+      station = stations[choice]
+      <li>
+        <WholeTune tune={station.signature}/>
+        <button
+          class="plain stamp"
+          aria-label="It's {station.name}"
+          on.click={desk.identify(id, choice)}
+        >
+          {station.name}
+        </button>
+      </li>
+    }
+  </ul>
+}

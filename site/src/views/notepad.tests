@@ -1,0 +1,88 @@
+import test_tabs { BrowserTab, css, open_tab, wait }
+import ./helpers { hear_first_tune }
+
+with test_tabs
+
+fn heading(tab: BrowserTab) -> Text { tab.texts(css(".notepad h2")).join("") }
+
+fn advice(tab: BrowserTab) -> Text { tab.texts(css(".advice")).join("") }
+
+fn notes_shown(tab: BrowserTab) -> Int { tab.count(css(".notepad > .staff rect")) }
+
+test "the tune comes when the notepad says it will, and is taken down note by note" {
+  tab = open_tab("/")
+  tab.set_frame_rate(5)
+  tab.click("Switch on and listen")
+  expect advice(tab) == "It plays its signature tune at 21:20, in 12 seconds."
+  wait(11900ms)
+  expect notes_shown(tab) == 0
+  wait(1s)
+  expect notes_shown(tab) == 3
+  wait(5s)
+  expect heading(tab) == "Whose tune was that?"
+  expect tab.attribute(css(".notepad > .staff"), "aria-label")
+    == "A note, up, up, up, down, up, down, down, down, up"
+}
+
+test "a station that's rightly named is known from then on, in other tabs too" {
+  tab = hear_first_tune()
+  other = open_tab("/")
+  tab.click("It's Radio Karafuu")
+  tab.reload()
+  expect heading(tab) == "Radio Karafuu" and heading(other) == "Radio Karafuu"
+  expect tab.texts(css(".notepad p"))
+    == ["Zanzibar · 7,363 km", "Marimba dance band. On the air 17:00–04:00."]
+  expect tab.texts(css(".tag")) == ["?", "?", "?", "KRF", "?"]
+}
+
+test "a wrong name means hearing the tune again" {
+  tab = hear_first_tune()
+  tab.click("It's The Monsoon Service")
+  expect tab.is_visible("That wasn't The Monsoon Service. Listen again.")
+  expect heading(tab) == "Who is this?" and notes_shown(tab) == 0
+  tab.click("Skip the wait")
+  wait(8s)
+  tab.click("It's Radio Karafuu")
+  expect heading(tab) == "Radio Karafuu"
+}
+
+test "nothing is taken down while the set is off, or while dozing" {
+  tab = open_tab("/")
+  tab.set_frame_rate(5)
+  wait(20s)
+  tab.click("Switch on and listen")
+  tab.click("Doze an hour")
+  wait(3s)
+  expect heading(tab) == "Who is this?" and notes_shown(tab) == 0
+}
+
+test "a whole tune waits for its name between stations, and isn't mixed up with the next" {
+  tab = hear_first_tune()
+  tab.type("Tuning", "6173000")
+  expect heading(tab) == "Whose tune was that?"
+  tab.type("Tuning", "6181000")
+  expect heading(tab) == "Who is this?" and notes_shown(tab) == 0
+  tab.type("Tuning", "6165000")
+  expect notes_shown(tab) == 10
+}
+
+test "the notepad says which way a whistling station lies" {
+  tab = open_tab("/")
+  tab.type("Tuning", "6163000")
+  expect tab.has_text(css(".notepad"), "a little higher")
+  tab.type("Tuning", "6167000")
+  expect tab.has_text(css(".notepad"), "a little lower")
+  tab.type("Tuning", "6173000")
+  expect heading(tab) == "Between stations"
+}
+
+test "no call is promised from a station that's about to close" {
+  tab = hear_first_tune()
+  tab.type("Tuning", "6238000")  // Radio Meltemi closes at 23:00.
+  tab.click("Skip the wait")
+  tab.click("Power")
+  tab.click("Doze an hour")
+  wait(10s)
+  tab.click("Power")
+  expect advice(tab) == "It will be gone before it calls again. The handbook has its hours."
+}
