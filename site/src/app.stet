@@ -1,5 +1,5 @@
 import widgets/tooltips
-import ./broadcast/air { Air }
+import ./broadcast/rehearsal { air_with }
 import ./state/desk
 import ./state/night
 import ./state/speaker
@@ -15,8 +15,8 @@ task keep_time {
   loop {
     await sleep(Duration.from_ms(ticks.tick_ms - Clock.now().ms().floor_mod(ticks.tick_ms)))
     for tick in night.next_ticks() {
-      now = Air.at(tick)
-      if speaker.is_on and not night.is_hurrying { desk.listen(now) }
+      now = air_with(speaker.practice, tick)
+      if speaker.is_on and speaker.rehearsing is none and not night.is_hurrying { desk.listen(now) }
       night.record(now)
     }
   }

@@ -47,12 +47,14 @@ pub fn Air.at(tick: Tick) -> Air {
 
 fn Air.add_station(edit self, station: Station, strength: Percent) {
   carrier = F64(strength) / 100.0 * fading(station, @tick)
-  @add_line(station.hz(), station.hz(), carrier)
+  @add_carrier(station.hz(), carrier)
   @add_sidebands(station.hz(), program.sound(station, @tick), carrier)
   if echo_delay(station, @tick) is some(delay) {
     @add_sidebands(station.hz(), program.sound(station, @tick - delay), carrier * 0.4)
   }
 }
+
+pub fn Air.add_carrier(edit self, hz: Int, size: F64) { @add_line(hz, hz, size) }
 
 // Each tone of a sound makes a line on either side of its carrier. Troughs of fading roll slowly
 // across them, which gives distant music its watery sound.

@@ -1,7 +1,7 @@
 // Turns the air into samples. It counts the ticks for itself, so that a busy page can't make the
 // music stumble, and the page only has to keep it informed.
-import ../broadcast/air { Air }
 import ../broadcast/dice { Dice }
+import ../broadcast/rehearsal { Rehearsal, air_with }
 import ../world/ticks { Tick }
 import ./hearing { Tone }
 import ./oscillator { Oscillator }
@@ -14,7 +14,7 @@ const samples_per_tick = sample_rate / ticks.per_second
 const most_drift = 4
 
 // `tick` is the one that the picture has reached.
-pub data Knobs { tick: Tick, needle: Hz, volume: F64 }
+pub data Knobs { tick: Tick, needle: Hz, volume: F64, rehearsal: Rehearsal? = none }
 
 pub type Synth {
   knobs: Knobs,
@@ -47,17 +47,19 @@ pub fn Synth.fill(edit self, edit samples: [F32]) {
 }
 
 fn Synth.begin_tick(edit self) {
-  now = Air.at(@next_tick)
+  now = air_with(@knobs.rehearsal, @next_tick)
   (@next_tick, @samples_left) = (now.tick + 1, samples_per_tick)
   (@crash, @dice) = (now.crash, Dice(now.tick))
 
   // The set turns itself up as a signal fades, which is why the hiss swells and sinks.
-  wanted = 1.0 / (hearing.signal(now, @knobs.needle) + 0.2)
+  signal = hearing.signal(now, @knobs.needle)
+  wanted = 1.0 / (signal + 0.2)
   @gain += (wanted - @gain) * (if wanted < @gain { 0.8 } else { 0.08 })
 
-  // A carrier is far stronger than its music, so its whistle has to be tamed.
-  is_locked = hearing.locked_station(now, @knobs.needle) is not none
-  @play(hearing.tones(now, @knobs.needle), if is_locked { @gain } else { 0.35 * @gain })
+  // A carrier is far stronger than its music, so it has to be tamed when it can be heard.
+  tones = hearing.tones(now, @knobs.needle)
+  is_whistling = tones.any(tone => tone.loudness >= signal)
+  @play(tones, if is_whistling { 0.35 * @gain } else { @gain })
 }
 
 fn Synth.play(edit self, tones: [Tone], gain: F64) {

@@ -1,4 +1,5 @@
 import math { tau }
+import ../broadcast/air { Air }
 import ../broadcast/calls
 import ../world/stations { station_count, stations }
 import ../world/ticks { at }
@@ -91,4 +92,14 @@ test "the sound never clips, however the dial is spun" (tick: u32, needles: [Hz;
 test "with the volume down it's silent" {
   var synth = Synth(Knobs { tick: at(21, 0), needle: 6_012_000, volume: 0.0 })
   expect power(synth.record(5)) == 0.0
+}
+
+test "a rehearsed tune is heard at its true pitch, even between stations" {
+  var synth = tuned(at(21, 10), 6_035_123)
+  synth.set(Knobs {
+    ..synth.knobs,
+    rehearsal: Rehearsal { id: 1, hz: 6_035_123, began: at(21, 10) },
+  })
+
+  expect amount_of(880.0, synth.record(20)) > 0.1
 }

@@ -1,13 +1,22 @@
 // The set's switch and its loudspeaker.
 import browser
 import sound
+import ../broadcast/rehearsal { Rehearsal }
 import ../receiver/synth { Knobs, Synth }
+import ../world/stations { StationId, stations }
 import ./night
 import ./radio
 
 pub var is_on = false
 pub var is_broken = false
 pub var volume = 70
+pub var practice: Rehearsal? = none
+
+pub live rehearsing: StationId? = if @practice is some(it) and it.is_playing(night.now) {
+  it.id
+} else {
+  none
+}
 
 // A browser allows sound only after a click or a key press, so this waits for the switch.
 var audio: AudioContext? = none
@@ -17,6 +26,7 @@ live knobs = Knobs {
   tick: night.now,
   needle: radio.dial.hz,
   volume: if night.is_hurrying { 0.0 } else { (F64(@volume) / 100.0).powi(2) },
+  rehearsal: @practice,
 }
 
 pub fn set_volume(percent: Int) { @volume = percent }
@@ -32,12 +42,21 @@ pub fn switch_on() {
 
 pub fn switch_off() {
   @is_on = false
+  stop_rehearsal()
   follow_switch()
 }
 
 pub fn flip_switch() {
   if @is_on { switch_off() } else { switch_on() }
 }
+
+pub fn rehearse(id: StationId) {
+  switch_on()
+  hz = radio.locked.map(it => stations[it].hz()) else radio.dial.hz
+  @practice = Rehearsal { id, hz, began: night.due() }
+}
+
+pub fn stop_rehearsal() { @practice = none }
 
 action follow_switch() {
   overlap if running

@@ -11,6 +11,7 @@ import ../state/speaker
 import ../world/reception { readable }
 import ../world/stations { StationId, stations }
 import ../world/ticks
+import ./play_button { PlayButton }
 import ./staff { Staff, WholeTune }
 
 pub view Notepad() {
@@ -68,6 +69,8 @@ view Advice(id: StationId) {
     <p class="advice">
       "Switch the set on to take down its signature tune. Name the station, and it will send you a card."
     </p>
+  } else if speaker.rehearsing is not none {
+    <p class="advice">"Your practice oscillator is drowning it out."</p>
   } else if night.latest.strengths[id] < readable {
     <p class="advice">"It's too faint to make out just now."</p>
   } else if calls.note_at(stations[id], night.now) is not none {
@@ -92,11 +95,14 @@ view Choices(id: StationId) {
     for choice in desk.log.choices(id) {
       station = stations[choice]
       <li>
-        <WholeTune tune={station.signature}/>
+        <PlayButton id={choice}/>
         <button
           class="plain stamp"
           aria-label="It's {station.name}"
-          on.click={desk.identify(id, choice)}
+          on.click={
+            speaker.stop_rehearsal()
+            desk.identify(id, choice)
+          }
         >
           {station.name}
         </button>

@@ -86,3 +86,23 @@ test "no call is promised from a station that's about to close" {
   tab.click("Power")
   expect advice(tab) == "It will be gone before it calls again. The handbook has its hours."
 }
+
+test "a tune can be played for comparison, one at a time, and stops by itself" {
+  tab = hear_first_tune()
+  tab.click("Play the tune of Radio Karafuu")
+  tab.click("Play the tune of The Monsoon Service")
+  expect tab.attribute(css(".play[aria-pressed=true]"), "aria-label")
+    == "Play the tune of The Monsoon Service"
+  wait(7s)
+  expect tab.count(css(".play[aria-pressed=true]")) == 0
+}
+
+test "a tune that's played for comparison appears in the picture" {
+  tab = hear_first_tune()
+  tab.type("Tuning", "6173000")
+  tab.click("Play the tune of Radio Karafuu")
+  wait(2s)
+  middle = tab.bounding_box(css(".waterfall")).width / 2.0
+  expect tab.color_at(css(".waterfall"), middle, 10.0).r > 200
+  expect tab.color_at(css(".waterfall"), middle, 150.0).r < 70
+}
