@@ -49,7 +49,11 @@ h1, h2, h3, p { margin: 0 }
   box-shadow: 0 -10px 60px -20px #f0b55255;
 }
 
+.beside { display: flex; flex-direction: column; gap: 1rem }
+
 @media (max-width: 64rem) {
+  .beside { flex-flow: row wrap-reverse }
+  .beside > section { flex: 1 1 19rem }
   .desk { grid-template-columns: minmax(0, 1fr) }
   .set { min-height: 31rem }
 }

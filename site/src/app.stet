@@ -5,6 +5,7 @@ import ./state/night
 import ./state/speaker
 import ./views/band { Band }
 import ./views/controls { Controls, WholeBand }
+import ./views/globe { Globe }
 import ./views/masthead { Masthead }
 import ./views/notepad { Notepad }
 import ./world/ticks
@@ -27,7 +28,7 @@ view Page() {
     <Masthead/>
     <main class="desk">
       <section class="set" aria-label="The radio"><WholeBand/><Band/><Controls/></section>
-      <div class="beside"><Notepad/></div>
+      <div class="beside"><Globe/><Notepad/></div>
     </main>
     <tooltips.Tooltips/>
   </div>

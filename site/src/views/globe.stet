@@ -1,0 +1,101 @@
+// The globe, which shows the darkness, the paths that are open, and a pin for each card.
+import browser
+import extra/gestures
+import ../globe/land
+import ../globe/viewpoint { Camera, Viewpoint }
+import ../receiver/seeking
+import ../state/desk
+import ../state/night
+import ../world/earth
+import ../world/stations { StationId, station_ids, stations }
+import ../world/ticks
+import ./globe_painting
+
+const degrees_per_pixel = 0.4
+
+pub view Globe() {
+  var seen_from = Viewpoint { north: 30.0, east: -30.0 }
+  var pointers = gestures.Pointers.new()
+  live camera = @seen_from.camera()
+  live minute = ticks.start_of_minute(night.now)
+  live pinned = station_ids.filter(id => desk.log.has(id))
+
+  task turn_to_station {
+    restart on desk.subject
+
+    id = desk.subject else return
+    goal = Viewpoint.over_path_to(stations[id].position)
+    while @seen_from != goal and @pointers.count() == 0 {
+      @seen_from = @seen_from.toward(goal)
+      await sleep(20ms)
+    }
+  }
+
+  fn keep_painted(canvas: HTMLCanvasElement) {
+    pen = canvas.get_context("2d") else return
+    dots = land.dots()
+    loop {
+      painted = (@seen_from, @minute)
+      globe_painting.paint(pen, @camera, earth.sun_at(@minute), dots)
+      await until (@seen_from, @minute) != painted
+      _ = await Window.next_frame()
+    }
+  }
+
+  fn drag(event: PointerEvent) {
+    motion = @pointers.move(event) else return
+    @seen_from = @seen_from.turned(motion.dy * degrees_per_pixel, -motion.dx * degrees_per_pixel)
+  }
+
+  <div
+    class="globe"
+    role="img"
+    aria-label="A globe with {@pinned.size.with_noun("pin", "pins")}"
+    on.pointerdown={if event.button == 0 { @pointers.press(event) }}
+    on.pointermove={drag(event)}
+    on.pointerup={@pointers.lift(event)}
+    on.pointercancel={@pointers.cancel(event)}
+  >
+    <canvas
+      width={globe_painting.size}
+      height={globe_painting.size}
+      on.mount={await keep_painted(element)}
+    ></canvas>
+    <svg viewBox="-100 -100 200 200">
+      for id in seeking.arriving(night.latest) { <SignalPath id={id} camera={@camera}/> }
+      <Home camera={@camera}/>
+      for id in @pinned { <Pin id={id} camera={@camera}/> }
+    </svg>
+  </div>
+}
+
+view SignalPath(id: StationId, camera: Camera) {
+  <path
+    class="route"
+    class.tuned={desk.subject == id}
+    d={camera.outline(earth.path_to(stations[id].position))}
+  />
+}
+
+view Home(camera: Camera) {
+  live at = camera.project(earth.home) * 100.0
+
+  if @at.z > 0.0 {
+    <g class="home" transform="translate({@at.x.to_fixed(1)} {@at.y.to_fixed(1)})">
+      <circle r="2.2"/>
+      <text x="-11" y="2">"You"</text>
+    </g>
+  }
+}
+
+view Pin(id: StationId, camera: Camera) {
+  live at = camera.project(stations[id].position) * 100.0
+
+  if @at.z > 0.0 {
+    <g class="pin" transform="translate({@at.x.to_fixed(1)} {@at.y.to_fixed(1)})">
+      <line x2="2" y2="-8"/>
+      <circle cx="2" cy="-8" r="2.8"/>
+      <text y="7">{stations[id].call_sign}</text>
+    </g>
+  }
+}

@@ -1,0 +1,42 @@
+import test_tabs { BrowserTab, css, open_tab, wait }
+import ./helpers { hear_first_tune }
+
+with test_tabs
+
+fn middle_green(tab: BrowserTab) -> Int {
+  middle = tab.bounding_box(css(".globe")).width / 2.0
+  tab.color_at(css(".globe canvas"), middle, middle).g
+}
+
+test "naming a station puts a pin where it is" {
+  tab = hear_first_tune()
+  expect tab.count(css(".pin")) == 0
+  tab.click("It's Radio Karafuu")
+  expect tab.texts(css(".pin text")) == ["KRF"]
+
+  // Zanzibar is 33.1° from the middle of the path, to the south-southeast.
+  expect tab.attribute(css(".pin"), "transform") == "translate(25.8 48.1)"
+}
+
+test "the globe shows the open paths by night, and the sunlight that closes them" {
+  tab = open_tab("/")
+  wait(2s)
+  expect middle_green(tab) < 100
+  expect tab.count(css(".route")) == 12 and tab.count(css(".route.tuned")) == 1
+  for _ in 0..14 { tab.click("Doze an hour") }
+  wait(4s)
+  expect middle_green(tab) > 140
+  expect tab.count(css(".route")) == 5 and tab.count(css(".route.tuned")) == 0
+}
+
+test "the globe can be dragged round to its far side, and stays there" {
+  tab = open_tab("/")
+  expect tab.count(css(".home")) == 1
+  tab.point_at(css(".globe"), 100.0, 100.0)
+  tab.pointer_down()
+  tab.point_at(css(".globe"), -400.0, 50.0)
+  wait(100ms)
+  tab.pointer_up()
+  wait(2s)
+  expect tab.count(css(".home")) == 0
+}
