@@ -14,6 +14,7 @@
   --serif: "Iowan Old Style", "Palatino Linotype", Palatino, Georgia, "Liberation Serif", serif;
   --mono: ui-monospace, "SF Mono", Menlo, Consolas, "DejaVu Sans Mono", monospace;
   --font-heading: var(--serif);
+  background: var(--night);
 }
 
 body {
@@ -24,6 +25,13 @@ body {
 h1, h2, h3, p { margin: 0 }
 
 .page {
+  --background: var(--night);
+  --card: var(--panel);
+  --popover: var(--panel);
+  --muted: #151d31;
+  --secondary: #1b253c;
+  --accent: #26334f;
+  --border: var(--edge);
   background: none;
   color: inherit;
   max-width: 120rem;

@@ -33,9 +33,28 @@
 }
 
 .whole-band input::-webkit-slider-runnable-track { height: 100%; background: none }
-.whole-band input::-webkit-slider-thumb { all: unset; width: 16px; height: 3.1rem; background: var(--pointer) }
+.whole-band input::-webkit-slider-thumb {
+  appearance: none;
+  width: 16px;
+  height: 3.1rem;
+  margin: 0;
+  border: 0;
+  border-radius: 0;
+  background: var(--pointer);
+  box-shadow: none;
+}
+
 .whole-band input::-moz-range-track, .whole-band input::-moz-range-progress { background: none }
-.whole-band input::-moz-range-thumb { all: unset; width: 16px; height: 3.1rem; background: var(--pointer) }
+.whole-band input::-moz-range-thumb {
+  appearance: none;
+  width: 16px;
+  height: 3.1rem;
+  margin: 0;
+  border: 0;
+  border-radius: 0;
+  background: var(--pointer);
+  box-shadow: none;
+}
 
 .controls {
   display: grid;
