@@ -4,6 +4,7 @@ import ./state/desk
 import ./state/night
 import ./state/speaker
 import ./views/band { Band }
+import ./views/cards { Album, CardInHand }
 import ./views/controls { Controls, WholeBand }
 import ./views/globe { Globe }
 import ./views/masthead { Masthead }
@@ -30,6 +31,8 @@ view Page() {
       <section class="set" aria-label="The radio"><WholeBand/><Band/><Controls/></section>
       <div class="beside"><Globe/><Notepad/></div>
     </main>
+    <Album/>
+    <CardInHand/>
     <tooltips.Tooltips/>
   </div>
 }

@@ -4,12 +4,14 @@ import ../broadcast/air { Air }
 import ../logging/logbook { Logbook, Report }
 import ../logging/notes { Notes }
 import ../receiver/hearing
-import ../world/stations { StationId }
+import ../world/stations { StationId, station_ids }
 import ../world/ticks { Tick }
 import ./radio
 
 live saved = storage.slot("night-dial.logbook", Logbook())
 pub live log = @saved.value
+pub live card_count = station_ids.count(id => @log.has(id))
+pub var card_in_hand: StationId? = none
 
 pub var pad = Notes()
 var finished_at = Map<StationId, Tick>()
@@ -38,8 +40,13 @@ pub fn identify(heard: StationId, named: StationId) {
   taken_down = @pad
   if @saved.change(it => it.send(report, taken_down)) {
     @mistake = none
+    pick_up_card(heard)
   } else {
     @mistake = report
     @pad.tear_up(heard)
   }
 }
+
+pub fn pick_up_card(id: StationId) { @card_in_hand = id }
+
+pub fn put_card_away() { @card_in_hand = none }

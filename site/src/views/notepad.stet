@@ -46,6 +46,7 @@ view Known(id: StationId) {
   <p class="facts">"{@station.place} · {@station.km().with_commas()} km"<Echo id={id}/></p>
   <WholeTune tune={@station.signature}/>
   <p>"{@station.about}. On the air {@station.hours_text()}."</p>
+  <button class="plain stamp" on.click={desk.pick_up_card(id)}>"See its card"</button>
 }
 
 view Echo(id: StationId) {
