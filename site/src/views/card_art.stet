@@ -38,7 +38,7 @@ table design_for(call_sign: Str) -> Design {
 
 // One stretch of a skyline, 30 units wide, that ends as high as it began.
 fn stretch(scenery: Scenery, number: Int, dice: Dice) -> Text {
-  (tall, lean) = (8 + dice.below(20), 10 + dice.at(1).below(10))
+  (tall, lean) = (8 + dice.below(14), 10 + dice.at(1).below(10))
   match scenery {
     :sea => "q15 12 30 0"
     :dunes => if number % 4 == 0 {
@@ -47,7 +47,7 @@ fn stretch(scenery: Scenery, number: Int, dice: Dice) -> Text {
       ""
     }
     :peaks => if number % 2 == 0 {
-      "l{2 * lean} -{tall + 8} {60 - 2 * lean} {tall + 8}"
+      "l{2 * lean} -{tall + 3} {60 - 2 * lean} {tall + 3}"
     } else {
       ""
     }
@@ -65,23 +65,23 @@ pub view CardArt(station: Station) {
   live design = design_for(station.call_sign)
 
   <svg viewBox="0 0 300 130" aria-hidden="true">
-    <rect width="300" height="130" fill="hsl({@design.sky} 55% 24%)"/>
+    <rect width="300" height="130" fill="hsl({@design.sky} 44% 24%)"/>
     for ring in 0..6 {
       <circle
         cx="238"
         cy="48"
         r={170 - 25 * ring}
-        fill="hsl({@design.sky + 3 * ring} 58% {28 + 5 * ring}%)"
+        fill="hsl({@design.sky + 3 * ring} 44% {28 + 5 * ring}%)"
       />
     }
     <circle cx="238" cy="48" r="29" fill="#f8efd8"/>
-    <g style.color="hsl({@design.sky} 55% 24%)">
+    <g style.color="hsl({@design.sky} 44% 24%)">
       <Icon name={@design.emblem} x="219" y="29" width="38" height="38" stroke-width="1.4"/>
     </g>
     for layer in 0..3 {
       <path
-        d={skyline(@design.scenery, 97 + 12 * layer, Dice(station.khz).at(layer))}
-        fill="hsl({@design.ground} 48% {62 - 21 * layer}%)"
+        d={skyline(@design.scenery, 103 + 11 * layer, Dice(station.khz).at(layer))}
+        fill="hsl({@design.ground} 38% {62 - 21 * layer}%)"
       />
     }
   </svg>

@@ -25,11 +25,16 @@ test "a card goes into the album, and can be taken out again" {
   expect tab.texts(css("dialog h3")) == ["Radio Karafuu"]
 }
 
-test "two tabs that name one station at once get one card between them" {
-  (first, second) = (hear_first_tune(), hear_first_tune())
-  first.click("It's Radio Karafuu")
-  expect not second.is_visible("It's Radio Karafuu")
-  expect second.count(css(".album .qsl")) == 1
+test "two tabs that listen to one call on different stations keep both cards" {
+  set_time_limit(120s)
+  other = open_tab("/")
+  other.set_frame_rate(5)
+  other.type("Tuning", "6012000")
+  other.click("Power")
+  tab = hear_first_tune()
+  tab.click("It's Radio Karafuu")
+  other.click("It's Radio Marram")
+  expect tab.texts(css(".album h3")) == ["Radio Marram", "Radio Karafuu"]
 }
 
 test "damaged saves leave a page that works" {

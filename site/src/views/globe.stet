@@ -95,7 +95,8 @@ view Pin(id: StationId, camera: Camera) {
     <g class="pin" transform="translate({@at.x.to_fixed(1)} {@at.y.to_fixed(1)})">
       <line x2="2" y2="-8"/>
       <circle cx="2" cy="-8" r="2.8"/>
-      <text y="7">{stations[id].call_sign}</text>
+      // The pins round home are too crowded for labels.
+      if stations[id].km() > 1000 { <text y="7">{stations[id].call_sign}</text> }
     </g>
   }
 }
