@@ -57,6 +57,7 @@ h1, h2, h3, p { margin: 0 }
   box-shadow: 0 -10px 60px -20px #f0b55255;
 }
 
+.shelf { display: grid; grid-template-columns: minmax(0, 1fr); gap: 1rem; margin-top: 1.2rem }
 .beside { display: flex; flex-direction: column; gap: 1rem }
 
 @media (max-width: 64rem) {

@@ -4,11 +4,12 @@ import ./state/desk
 import ./state/night
 import ./state/speaker
 import ./views/band { Band }
-import ./views/cards { Album, CardInHand }
+import ./views/cards { CardInHand }
 import ./views/controls { Controls, WholeBand }
 import ./views/globe { Globe }
 import ./views/masthead { Masthead }
 import ./views/notepad { Notepad }
+import ./views/shelf { Shelf }
 import ./world/ticks
 
 // This runs on a timer, since a hidden tab gets no frames and someone may still be listening to it.
@@ -28,10 +29,10 @@ view Page() {
   <div class="page dark">
     <Masthead/>
     <main class="desk">
-      <section class="set" aria-label="The radio"><WholeBand/><Band/><Controls/></section>
+      <section id="set" class="set" aria-label="The radio"><WholeBand/><Band/><Controls/></section>
       <div class="beside"><Globe/><Notepad/></div>
     </main>
-    <Album/>
+    <Shelf/>
     <CardInHand/>
     <tooltips.Tooltips/>
   </div>

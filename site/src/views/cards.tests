@@ -15,6 +15,7 @@ test "the card gives the time that the tune was heard, however late it's named" 
 
 test "a card goes into the album, and can be taken out again" {
   tab = hear_first_tune()
+  tab.click("Cards, 0 of 20")
   expect tab.has_text(css(".empty"), "No cards yet")
   tab.click("It's Radio Karafuu")
   tab.click("Keep listening")
@@ -34,6 +35,8 @@ test "two tabs that listen to one call on different stations keep both cards" {
   tab = hear_first_tune()
   tab.click("It's Radio Karafuu")
   other.click("It's Radio Marram")
+  tab.click("Keep listening")
+  tab.click("Cards, 2 of 20")
   expect tab.texts(css(".album h3")) == ["Radio Marram", "Radio Karafuu"]
 }
 
@@ -42,6 +45,7 @@ test "damaged saves leave a page that works" {
   tab.store(:local, "night-dial.logbook", `{"cards":[{"call_sign":"???","heard_at":5}]}`)
   tab.store(:local, "night-dial.clock", `{"lead":9223372036854775807}`)
   tab.reload()
+  tab.click("Cards, 0 of 20")
   expect tab.has_text(css(".empty"), "No cards yet")
   expect tab.texts(css(".clock b")) == ["21:14"]
 }

@@ -7,6 +7,10 @@ fn heading(tab: BrowserTab) -> Text { tab.texts(css(".notepad h2")).join("") }
 
 fn advice(tab: BrowserTab) -> Text { tab.texts(css(".advice")).join("") }
 
+fn play(tab: BrowserTab, name: Str) {
+  tab.click(css(".notepad [aria-label='Play the tune of {name}']"))
+}
+
 fn notes_shown(tab: BrowserTab) -> Int { tab.count(css(".notepad > .staff rect")) }
 
 test "the tune comes when the notepad says it will, and is taken down note by note" {
@@ -89,18 +93,18 @@ test "no call is promised from a station that's about to close" {
 
 test "a tune can be played for comparison, one at a time, and stops by itself" {
   tab = hear_first_tune()
-  tab.click("Play the tune of Radio Karafuu")
-  tab.click("Play the tune of The Monsoon Service")
-  expect tab.attribute(css(".play[aria-pressed=true]"), "aria-label")
+  play(tab, "Radio Karafuu")
+  play(tab, "The Monsoon Service")
+  expect tab.attribute(css(".notepad .play[aria-pressed=true]"), "aria-label")
     == "Play the tune of The Monsoon Service"
   wait(7s)
-  expect tab.count(css(".play[aria-pressed=true]")) == 0
+  expect tab.count(css(".notepad .play[aria-pressed=true]")) == 0
 }
 
 test "a tune that's played for comparison appears in the picture" {
   tab = hear_first_tune()
   tab.type("Tuning", "6173000")
-  tab.click("Play the tune of Radio Karafuu")
+  play(tab, "Radio Karafuu")
   wait(2s)
   middle = tab.bounding_box(css(".waterfall")).width / 2.0
   expect tab.color_at(css(".waterfall"), middle, 10.0).r > 200
