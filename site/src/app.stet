@@ -1,6 +1,7 @@
 import widgets/tooltips
 import ./broadcast/rehearsal { air_with }
 import ./state/desk
+import ./state/keys
 import ./state/night
 import ./state/speaker
 import ./views/band { Band }
@@ -26,7 +27,7 @@ task keep_time {
 }
 
 view Page() {
-  <div class="page dark">
+  <div class="page dark" on.keydown={keys.press(event)}>
     <Masthead/>
     <main class="desk">
       <section id="set" class="set" aria-label="The radio"><WholeBand/><Band/><Controls/></section>

@@ -42,3 +42,38 @@ test "the welcome goes for good once the set is switched on" {
   expect tab.attribute("Power", "aria-pressed") == "false"
   expect not tab.is_visible("Switch on and listen")
 }
+
+test "the keys tune, seek, zoom and switch" {
+  tab = open_tab("/")
+  for key in ["right", "right", "left"] { tab.press(key) }
+  tab.press_in("Tuning", "right")
+  expect tab.texts(css(".frequency b")) == ["6,165.6"]
+  for key in ["shift+right", "o", "o", "p"] { tab.press(key) }
+  wait(1s)
+  expect tab.texts(css(".frequency b")) == ["6,181.0"]
+  expect tab.is_disabled("Zoom out") and tab.attribute("Power", "aria-pressed") == "true"
+}
+
+test "arrows that are meant for the volume or the tabs leave the dial alone" {
+  tab = open_tab("/")
+  tab.press_in("Volume", "right")
+  tab.press_in("Handbook", "right")
+  expect tab.value("Volume") == "71" and tab.has_text(css(".empty"), "No cards yet")
+  expect tab.texts(css(".frequency b")) == ["6,165.0"]
+}
+
+test "the page fits a phone" {
+  tab = open_tab("/")
+  tab.resize(360, 740)
+  for book in ["Handbook", "Cards, 0 of 20", "How to listen"] {
+    tab.click(book)
+    expect not tab.overflows_horizontally(css("html"))
+  }
+}
+
+test "random use breaks nothing" {
+  set_time_limit(120s)
+  tab = open_tab("/")
+  tab.set_frame_rate(5)
+  tab.run_random_steps(40)
+}

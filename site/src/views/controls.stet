@@ -3,6 +3,7 @@ import icons { Icon }
 import ../broadcast/air { highest_hz, lowest_hz }
 import ../receiver/seeking
 import ../receiver/tuning
+import ../state/keys
 import ../state/night
 import ../state/radio
 import ../state/speaker
@@ -74,6 +75,7 @@ pub view Controls() {
         min="0"
         max="100"
         value={speaker.volume}
+        on.keydown={keys.keep_arrows(event)}
         on.input={speaker.set_volume(value)}
       />
       <button

@@ -1,16 +1,19 @@
 // What's kept under the set.
 import widgets/tabs
 import ../state/desk
+import ../state/keys
 import ../world/stations { station_count }
 import ./cards { Album }
+import ./guide { Guide }
 import ./handbook { Handbook }
 
-type Book = handbook | cards
+type Book = handbook | cards | guide
 
 fn title(book: Book) -> Text {
   match book {
     :handbook => "Handbook"
     :cards => "Cards, {desk.card_count} of {station_count}"
+    :guide => "How to listen"
   }
 }
 
@@ -23,6 +26,7 @@ pub view Shelf() {
       aria-label="Books"
       items={Book.all}
       selected={@open}
+      on.keydown={keys.keep_arrows(event)}
       on.select={@open = value}
     >
       view label(book) { {title(book)} }
@@ -31,6 +35,7 @@ pub view Shelf() {
       match @open {
         :handbook => <Handbook/>
         :cards => <Album/>
+        :guide => <Guide/>
       }
     </tabs.Panel>
   </section>
