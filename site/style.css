@@ -58,11 +58,16 @@ h1, h2, h3, p { margin: 0 }
 }
 
 .shelf { display: grid; grid-template-columns: minmax(0, 1fr); gap: 1rem; margin-top: 1.2rem }
+.shelf :is(table, tr, th, td) { background: var(--night) }
 .beside { display: flex; flex-direction: column; gap: 1rem }
 
 @media (max-width: 64rem) {
   .beside { flex-flow: row wrap-reverse }
   .beside > section { flex: 1 1 19rem }
   .desk { grid-template-columns: minmax(0, 1fr) }
-  .set { min-height: 31rem }
+  .set { min-height: 34rem }
+}
+
+@media print {
+  .page:has(dialog) > :not(dialog) { display: none }
 }

@@ -48,8 +48,9 @@ test "the keys tune, seek, zoom and switch" {
   for key in ["right", "right", "left"] { tab.press(key) }
   tab.press_in("Tuning", "right")
   expect tab.texts(css(".frequency b")) == ["6,165.6"]
-  for key in ["shift+right", "o", "o", "p"] { tab.press(key) }
+  tab.press("shift+right")
   wait(1s)
+  for key in ["o", "o", "p"] { tab.press(key) }
   expect tab.texts(css(".frequency b")) == ["6,181.0"]
   expect tab.is_disabled("Zoom out") and tab.attribute("Power", "aria-pressed") == "true"
 }

@@ -87,8 +87,8 @@ fn merged(tones: [Tone]) -> List<Tone> {
 // A crash is a burst of louder hiss, with pops in it.
 fn Synth.next_static(edit self) -> F64 {
   white = 2.0 * @dice.at(@samples_left).fraction() - 1.0
-  pop = if white.abs() > 0.99 { 5.0 } else { 1.0 }
-  @hiss += (white * (0.06 + 0.4 * @crash * pop) - @hiss) * 0.3
+  pop = if white.abs() > 0.99 { 3.5 } else { 1.0 }
+  @hiss += (white * (0.05 + 0.2 * @crash * pop) - @hiss) * 0.3
   @hiss
 }
 

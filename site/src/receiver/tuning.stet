@@ -6,7 +6,7 @@ import ../broadcast/air { highest_hz, lowest_hz }
 pub const reach_hz = 4000
 
 pub const narrowest_span = 2 * reach_hz
-pub const widest_span = 320_000
+const widest_span = 2 * (highest_hz - lowest_hz + reach_hz)
 
 pub type Hz = Int where lowest_hz <= it <= highest_hz
 pub type Span = Int where narrowest_span <= it <= widest_span
@@ -19,8 +19,11 @@ pub fn Tuning.turn_to(edit self, hz: Int) { @hz = hz.clamp(lowest_hz, highest_hz
 // Slides the band to the right by a fraction of the picture's width.
 pub fn Tuning.slide(edit self, fraction: F64) { @turn_to(@hz_at(0.5 - fraction)) }
 
+// The span that shows both ends of the band, from where the needle is.
+pub fn Tuning.whole_span(self) -> Span { 2 * (max(@hz - lowest_hz, highest_hz - @hz) + reach_hz) }
+
 pub fn Tuning.zoom(edit self, scale: F64) {
-  @span = (F64(@span) / scale).to_int_clamped(narrowest_span, widest_span)
+  @span = (F64(@span) / scale).to_int_clamped(narrowest_span, max(@span, @whole_span()))
 }
 
 // The frequency that's this far across the picture, from 0 at the left to 1 at the right.

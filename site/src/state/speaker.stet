@@ -21,10 +21,12 @@ pub live rehearsing: StationId? = if @practice is some(it) and it.is_playing(nig
 // A browser allows sound only after a click or a key press, so this waits for the switch.
 var audio: AudioContext? = none
 
+live needle = radio.dial.hz
+
 // The picture skips ticks while time hurries, so the sound is hushed.
 live knobs = Knobs {
   tick: night.now,
-  needle: radio.dial.hz,
+  needle: @needle,
   volume: if night.is_hurrying { 0.0 } else { (F64(@volume) / 100.0).powi(2) },
   rehearsal: @practice,
 }
@@ -57,6 +59,13 @@ pub fn rehearse(id: StationId) {
 }
 
 pub fn stop_rehearsal() { @practice = none }
+
+// Turning the dial means that the listener wants the band back.
+task stop_rehearsal_on_tuning {
+  restart on @needle
+
+  stop_rehearsal()
+}
 
 action follow_switch() {
   overlap if running

@@ -21,6 +21,7 @@
 .scale {
   position: relative;
   border-bottom: 1px solid #f0b55266;
+  mask: linear-gradient(90deg, #0000 0.5rem, #000 2rem calc(100% - 2rem), #0000 calc(100% - 0.5rem));
 }
 
 .scale span {

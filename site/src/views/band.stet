@@ -82,7 +82,7 @@ pub view Band() {
     <Welcome/>
     <Buttons
       can_zoom_in={radio.dial.span > tuning.narrowest_span}
-      can_zoom_out={radio.dial.span < tuning.widest_span}
+      can_zoom_out={radio.dial.span < radio.dial.whole_span()}
       on.zoom={radio.zoom(value)}
     />
   </div>

@@ -90,3 +90,10 @@ test "the meter rises on a station, and falls between two" {
   tab.type("Tuning", "6035000")
   expect tab.attribute(css(".meter"), "aria-label") == "Signal 0 of 9"
 }
+
+test "Show all shows every station, even from one end of the band" {
+  tab = open_tab("/")
+  tab.type("Tuning", "6300000")
+  tab.click("Show all")
+  expect tab.count(css(".tag")) == 12
+}

@@ -54,5 +54,6 @@
 @keyframes feed { from { translate: 0 -100% } }
 
 @media print {
+  .in-hand { background: none }
   .in-hand footer { display: none }
 }

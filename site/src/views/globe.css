@@ -30,7 +30,7 @@ text {
 .pin circle { fill: var(--needle); stroke: #7a1c0a; stroke-width: 0.5 }
 
 @media (prefers-reduced-motion: no-preference) {
-  .route.tuned { animation: arrive 0.5s linear infinite }
+  .route.tuned { animation: arrive 0.5s linear 10 }
 }
 
 @keyframes arrive { to { stroke-dashoffset: 6 } }

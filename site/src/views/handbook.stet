@@ -26,7 +26,7 @@ pub view Handbook() {
   live entries = station_ids.map(id => entry_for(id, @outlooks[id].label))
   live columns = [
     column("name", "Station"),
-    column("id", "Signature tune", sortable: false),
+    column("tune", "Signature tune", sortable: false, has_data: false),
     column("km", "Distance", numeric: true),
     column("khz", "kHz", numeric: true),
     column("hours", "On the air", sortable: false),
@@ -51,7 +51,7 @@ view Cell(id: StationId, entry: Entry, field: Str) {
     "name" => <div class="name">
       <b>{entry.name}</b><small>"{stations[id].place} · {stations[id].about}"</small>
     </div>
-    "id" => <PlayButton id={id}/>
+    "tune" => <PlayButton id={id}/>
     "km" => "{entry.km.with_commas()} km"
     "khz" if desk.log.has(id) => <button
       class="small"

@@ -10,3 +10,8 @@
 .masthead h1 { margin-right: auto; font: italic 1.8rem var(--serif) }
 .clock { display: flex; align-items: baseline; gap: 0.6rem; color: var(--dim) }
 .clock b { color: var(--cream); font: 1.5rem var(--mono) }
+
+@media (max-width: 44rem) {
+  .masthead h1 { width: 100% }
+  .clock { margin-right: auto }
+}

@@ -110,3 +110,16 @@ test "a tune that's played for comparison appears in the picture" {
   expect tab.color_at(css(".waterfall"), middle, 10.0).r > 200
   expect tab.color_at(css(".waterfall"), middle, 150.0).r < 70
 }
+
+test "nothing is taken down under a practice tune, which stops when the dial is turned" {
+  tab = open_tab("/")
+  tab.set_frame_rate(5)
+  wait(11s)
+  tab.click("Play the tune of Radio Karafuu")
+  tab.click("Zoom in")
+  wait(3s)
+  expect advice(tab) == "Your practice oscillator is drowning it out." and notes_shown(tab) == 0
+  tab.type("Tuning", "6134000")
+  wait(100ms)
+  expect advice(tab) == "That's its signature tune. Stay tuned while it's taken down…"
+}

@@ -13,3 +13,8 @@
 }
 
 .tag.logged { border-color: var(--night); background: var(--cream); color: var(--night) }
+
+@media (max-width: 44rem) {
+  .tag { padding-inline: 0.35rem; font-size: 0.62rem }
+  .tag.crowded { top: 0.9rem; padding: 3px; font-size: 0 }
+}

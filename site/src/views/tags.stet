@@ -6,7 +6,10 @@ import ../state/radio
 import ../world/stations { StationId, stations }
 
 // In a wider view than this, there's room only for call signs.
-const widest_with_names = 64_000
+const widest_with_names = 50_000
+
+// Beyond this, a phone has room only for dots.
+const widest_on_phone = 130_000
 
 fn label(id: StationId) -> Text {
   if not desk.log.has(id) { return "?" }
@@ -17,7 +20,12 @@ pub view Tags() {
   for id in seeking.arriving(night.latest) {
     across = radio.dial.across(stations[id].hz())
     if 0.0 < across < 1.0 {
-      <b class="tag" class.logged={desk.log.has(id)} style.left="{(100.0 * across).round_to(2)}%">
+      <b
+        class="tag"
+        class.crowded={radio.dial.span > widest_on_phone}
+        class.logged={desk.log.has(id)}
+        style.left="{(100.0 * across).round_to(2)}%"
+      >
         {label(id)}
       </b>
     }

@@ -22,7 +22,8 @@ fn keep_painted(canvas: HTMLCanvasElement) {
   pen = canvas.get_context("2d") else return
   var painted_dial: Tuning? = none, painted_rows = 0
   loop {
-    width = Width(canvas.client_width.clamp(1, most_columns))
+    screen_pixels = F64(canvas.client_width) * window.device_pixel_ratio
+    width = Width(screen_pixels.to_int_clamped(1, most_columns))
     is_stale = painted_dial != radio.dial or canvas.width != width
     if canvas.width != width { canvas.width = width }
     fresh = if is_stale {

@@ -17,3 +17,8 @@
 .welcome h2 { font: italic 1.5rem / 1.2 var(--serif) }
 .welcome p { color: var(--dim) }
 .silence { padding: 0.5rem 1rem; pointer-events: none }
+
+@media (max-width: 44rem) {
+  .welcome { gap: 0.4rem; padding: 0.7rem; font-size: 0.8rem }
+  .welcome h2 { font-size: 1.05rem }
+}
