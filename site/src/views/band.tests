@@ -97,3 +97,24 @@ test "Show all shows every station, even from one end of the band" {
   tab.click("Show all")
   expect tab.count(css(".tag")) == 12
 }
+
+fn middle_of(tab: BrowserTab, part: Str, whole: Str) -> F64 {
+  (inner, outer) = (tab.bounding_box(css(part)), tab.bounding_box(css(whole)))
+  (inner.x + inner.width / 2.0 - outer.x) / outer.width
+}
+
+test "tags and the dial's markers stand at their stations' frequencies" {
+  tab = open_tab("/")
+  expect middle_of(tab, ".tag:first-of-type", ".glass").is_near(13.0 / 120.0, 0.002)    // 6,118 kHz
+  expect middle_of(tab, ".face i:first-of-type", ".face").is_near(12.0 / 300.0, 0.002)  // 6,012 kHz
+}
+
+test "a station that has just opened is at the top of the picture, even after a pan" {
+  tab = open_tab("/")
+  for _ in 0..4 { tab.click("Doze an hour") }
+  wait(3s)
+  tab.type("Tuning", "6210000")
+  wait(100ms)
+  expect tab.color_at(css(".waterfall"), x_at(tab, 0.5), 5.0).r > 200
+  expect tab.color_at(css(".waterfall"), x_at(tab, 0.5), 300.0).r < 70
+}

@@ -1,4 +1,4 @@
-import test_tabs { BrowserTab, css, open_tab, wait }
+import test_tabs { BrowserTab, becomes_true, css, open_tab, wait }
 import ./helpers { hear_first_tune }
 
 with test_tabs
@@ -122,4 +122,20 @@ test "nothing is taken down under a practice tune, which stops when the dial is 
   tab.type("Tuning", "6134000")
   wait(100ms)
   expect advice(tab) == "That's its signature tune. Stay tuned while it's taken down…"
+}
+
+test "a higher note is drawn higher, and a longer one longer" {
+  tab = hear_first_tune()
+  first = tab.bounding_box(css(".notepad > .staff rect:nth-of-type(1)"))
+  fourth = tab.bounding_box(css(".notepad > .staff rect:nth-of-type(4)"))
+  expect fourth.x > first.x and fourth.y < first.y and fourth.width > 2.0 * first.width
+}
+
+test "a far station's echo is noted as it comes and goes" {
+  set_time_limit(120s)
+  tab = open_tab("/")
+  tab.set_frame_rate(1)
+  tab.type("Tuning", "6118000")
+  expect becomes_true(2m, () => tab.texts(css(".facts")) == ["6,118 kHz · with an echo"])
+  expect becomes_true(2m, () => tab.texts(css(".facts")) == ["6,118 kHz"])
 }
