@@ -49,3 +49,23 @@ test "damaged saves leave a page that works" {
   expect tab.has_text(css(".empty"), "No cards yet")
   expect tab.texts(css(".clock b")) == ["21:14"]
 }
+
+test "a card that the first release saved still says the same, and shows the same tune" {
+  tab = open_tab("/")
+  tab.store(:local, "night-dial.logbook", `{"cards":[{"call_sign":"BYU","heard_at":150100}]}`)
+  tab.reload()
+  tab.click("Cards, 1 of 20")
+  expect tab.texts(css(".qsl header > *")) == ["BYU", "Bayou Midnight", "Louisiana"]
+  expect tab.texts(css(".qsl dt")) == ["Heard on", "Night 2", "Distance"]
+  expect tab.texts(css(".qsl dd")) == ["6,210 kHz", "02:02", "7,555 km"]
+
+  // E5- E5 D5 B4- D5 B4 G4- A4 E4--, at 10 across for a beat and 2.7 up for a semitone.
+  notes = List.filled_by(
+    tab.count(css(".qsl .staff rect")),
+    i => css(".qsl .staff rect:nth-of-type({i + 1})"),
+  )
+  expect notes.filter_map(note => tab.attribute(note, "y")).join(" ")
+    == "3.3 3.3 8.7 16.8 8.7 16.8 27.6 22.2 35.7"
+  expect notes.filter_map(note => tab.attribute(note, "x")).join(" ")
+    == "15 35 45 55 75 85 95 115 125"
+}

@@ -1,4 +1,5 @@
 // Every station on the band, from the bottom of the dial to the top. They're all invented.
+// Saved cards are printed from these, so broadcast/register.tests holds each to its promises.
 import ./earth { point }
 import ./station { Station }
 import ./timetable { Session }
