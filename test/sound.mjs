@@ -1,5 +1,6 @@
 #!/usr/bin/env node
 // Page tests have no ears, so this opens the built site in Chromium and listens to what it plays.
+// What it listens for is in in_page/checks.js.
 import { spawn } from "node:child_process";
 import { once } from "node:events";
 import { existsSync, mkdtempSync, readFileSync, rmSync, writeFileSync } from "node:fs";
@@ -7,48 +8,7 @@ import { createServer } from "node:http";
 import { tmpdir } from "node:os";
 import { delimiter, extname, join } from "node:path";
 
-// This runs in the page, and taps whatever is connected to the loudspeaker.
-async function listen() {
-  let ear;
-  const connect = AudioNode.prototype.connect;
-  AudioNode.prototype.connect = function (target) {
-    ear ??= new AnalyserNode(this.context, { fftSize: 4096, smoothingTimeConstant: 0 });
-    connect.call(this, ear);
-    return connect.call(this, target);
-  };
-
-  const control = (label) => document.querySelector(`[aria-label="${label}"]`);
-
-  async function until(what, isTrue) {
-    const deadline = Date.now() + 15_000;
-    while (!isTrue()) {
-      if (Date.now() > deadline) throw new Error(`gave up waiting for ${what}`);
-      await new Promise((resolve) => setTimeout(resolve, 50));
-    }
-  }
-
-  function loudestHz() {
-    const bins = new Float32Array(ear.frequencyBinCount);
-    ear.getFloatFrequencyData(bins);
-    return (bins.indexOf(Math.max(...bins)) * ear.context.sampleRate) / ear.fftSize;
-  }
-
-  // Radio Marram is on 6,012 kHz, and whistles when the needle is beside it.
-  async function hearWhistle(hz) {
-    control("Tuning").value = 6_012_000 - hz;
-    control("Tuning").dispatchEvent(new Event("input", { bubbles: true }));
-    await until(`a whistle of ${hz} Hz`, () => ear && Math.abs(loudestHz() - hz) < 10);
-  }
-
-  await until("the page", () => control("Power"));
-  control("Power").click();
-  await hearWhistle(1000);
-  await hearWhistle(600);
-  control("Power").click();
-  await until("silence", () => ear.context.state === "suspended");
-  control("Power").click();
-  await hearWhistle(1500);
-}
+const inPage = (name) => readFileSync(new URL(`in_page/${name}`, import.meta.url), "utf8");
 
 async function serve(folder) {
   const types = { ".html": "text/html", ".js": "text/javascript", ".css": "text/css" };
@@ -78,6 +38,19 @@ function talkTo(browser) {
   };
 }
 
+// Visits the page with nothing saved, loads the checks, and gives the value of some JavaScript.
+async function onFirstVisit(send, sessionId, url, code) {
+  await send("Page.navigate", { url: "about:blank" }, sessionId);
+  const saved = { origin: new URL(url).origin, storageTypes: "local_storage" };
+  await send("Storage.clearDataForOrigin", saved, sessionId);
+  await send("Page.navigate", { url }, sessionId);
+  const expression = inPage("senses.js") + inPage("checks.js") + code;
+  const call = { expression, awaitPromise: true, returnByValue: true, userGesture: true };
+  const { result, exceptionDetails } = await send("Runtime.evaluate", call, sessionId);
+  if (exceptionDetails) throw new Error(exceptionDetails.exception.description);
+  return result.value;
+}
+
 const onPath = process.env.PATH.split(delimiter).map((folder) => join(folder, "chromium"));
 const chromium = process.env.CHROME_PATH ?? onPath.find(existsSync);
 if (!chromium) {
@@ -88,16 +61,16 @@ if (!chromium) {
 const profile = mkdtempSync(join(tmpdir(), "night-dial-"));
 const flags = ["--headless", "--no-sandbox", "--remote-debugging-pipe", `--user-data-dir=${profile}`];
 const stdio = ["ignore", "ignore", "ignore", "pipe", "pipe"];
-const browser = spawn(chromium, flags, { stdio, timeout: 120_000 });
+const browser = spawn(chromium, flags, { stdio, timeout: 480_000 });
 try {
   const send = talkTo(browser);
   const { targetId } = await send("Target.createTarget", { url: "about:blank" });
   const { sessionId } = await send("Target.attachToTarget", { targetId, flatten: true });
-  await send("Page.navigate", { url: await serve(process.env.SITE) }, sessionId);
-  const call = { expression: `(${listen})()`, awaitPromise: true, userGesture: true };
-  const { exceptionDetails } = await send("Runtime.evaluate", call, sessionId);
-  if (exceptionDetails) throw new Error(exceptionDetails.exception.description);
-  console.log("The built page whistles in tune, and obeys its switch.");
+  const url = await serve(process.env.SITE);
+  for (const name of await onFirstVisit(send, sessionId, url, "Object.keys(checks)")) {
+    await onFirstVisit(send, sessionId, url, `run(${JSON.stringify(name)})`);
+    console.log(`The loudspeaker ${name}.`);
+  }
 } finally {
   browser.kill();
   await once(browser, "exit");
