@@ -35,6 +35,8 @@ pub data Air {
 }
 
 pub fn Air.at(tick: Tick) -> Air {
+  claim result.tick == tick
+
   var air = Air { tick, crash: crash_at(tick) }
   for id, station in stations {
     air.strengths[id] = station.strength(tick)

@@ -18,6 +18,8 @@ pub fn Rehearsal.is_playing(self, tick: Tick) -> Bool {
 
 // The air as the set receives it.
 pub fn air_with(rehearsal: Rehearsal?, tick: Tick) -> Air {
+  claim result.tick == tick
+
   var now = Air.at(tick)
   if rehearsal is some(it) and it.is_playing(tick) {
     now.lines.retain(line => F64((line.hz - it.hz).abs()) > voices.highest_hz)

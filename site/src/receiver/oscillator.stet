@@ -14,7 +14,9 @@ pub type Oscillator {
 
 pub fn Oscillator.new(voice: Int, step: F64) -> Oscillator { Oscillator { voice, step } }
 
-pub fn Oscillator.is_silent(self) -> Bool { @level == 0.0 and @goal == 0.0 }
+pub fn Oscillator.is_released(self) -> Bool { @goal == 0.0 }
+
+pub fn Oscillator.is_silent(self) -> Bool { @level == 0.0 and @is_released() }
 
 // A small change of level takes all of `samples`, but a note starts or stops in a fifth of that.
 pub fn Oscillator.aim(edit self, step: F64, level: F64, samples: F64) {

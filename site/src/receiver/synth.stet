@@ -31,6 +31,11 @@ pub type Synth {
 pub fn Synth.new(knobs: Knobs) -> Synth { Synth { knobs, next_tick: knobs.tick + 1 } }
 
 pub fn Synth.set(edit self, knobs: Knobs) {
+  claim identical(@knobs, knobs)
+
+  // However far it had strayed, either way, it's now within a sixth of a second of the picture.
+  claim -167 < (@next_tick - 1 - knobs.tick) * ticks.tick_ms < 167
+
   @knobs = knobs
   if (@next_tick - 1 - knobs.tick).abs() > most_drift { @next_tick = knobs.tick + 1 }
 }
@@ -47,6 +52,15 @@ pub fn Synth.fill(edit self, edit samples: [F32]) {
 }
 
 fn Synth.begin_tick(edit self) {
+  // Time moves on by one tick, wherever the needle is.
+  claim @next_tick == old @next_tick + 1
+
+  // Nothing goes on sounding but the tones in this tick's air, which are all in the picture.
+  spec heard = hearing.tones(air_with(old @knobs.rehearsal, old @next_tick), old @knobs.needle)
+  claim every oscillator in @oscillators {
+    oscillator.is_released() or any tone in heard { tone.line.voice == oscillator.voice }
+  }
+
   now = air_with(@knobs.rehearsal, @next_tick)
   (@next_tick, @samples_left) = (now.tick + 1, samples_per_tick)
   (@crash, @dice) = (now.crash, Dice(now.tick))
@@ -63,6 +77,10 @@ fn Synth.begin_tick(edit self) {
 }
 
 fn Synth.play(edit self, tones: [Tone], gain: F64) {
+  claim every oscillator in @oscillators {
+    oscillator.is_released() or any tone in tones { tone.line.voice == oscillator.voice }
+  }
+
   samples = F64(samples_per_tick)
   @oscillators.retain(oscillator => not oscillator.is_silent())
   for edit oscillator in @oscillators { oscillator.release(samples) }
@@ -76,6 +94,10 @@ fn Synth.play(edit self, tones: [Tone], gain: F64) {
 
 // Tones of one pitch share an oscillator, since two might cancel each other.
 fn merged(tones: [Tone]) -> List<Tone> {
+  claim every kept in result {
+    any tone in tones { tone.line.voice == kept.line.voice }
+  }
+
   var by_pitch = Map<Int, Tone>()
   for tone in tones {
     by_pitch.get_or_insert(tone.pitch, Tone { ..tone, loudness: 0.0 }).loudness += tone.loudness

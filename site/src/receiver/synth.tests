@@ -1,8 +1,10 @@
 import math { tau }
-import ../broadcast/air { Air }
+import ../broadcast/air { Air, Line }
 import ../broadcast/calls
 import ../world/stations { station_count, stations }
 import ../world/ticks { at }
+import ./spectrum
+import ./tuning { Tuning }
 
 fn tuned(first_tick: Tick, needle: Int) -> Synth {
   Synth(Knobs { tick: first_tick - 1, needle: Hz(needle), volume: 1.0 })
@@ -102,4 +104,52 @@ test "a rehearsed tune is heard at its true pitch, even between stations" {
   })
 
   expect amount_of(880.0, synth.record(20)) > 0.1
+}
+
+test "the volume can be turned down while it plays, and is silent within a sixth of a second" {
+  var loud = tuned(at(21, 10), 6_011_000), soft = tuned(at(21, 10), 6_011_000)
+  _ = (loud.record(4), soft.record(4))
+  soft.set(Knobs { ..soft.knobs, tick: at(21, 10) + 3, volume: 0.5 })
+  _ = (loud.record(4), soft.record(4))
+  expect (power(soft.record(2)) / power(loud.record(2))).is_near(0.25, 0.001)
+  soft.set(Knobs { ..soft.knobs, tick: at(21, 10) + 9, volume: 0.0 })
+  _ = soft.record(4)
+  expect soft.record(2).all(sample => sample.abs() < 0.0001)
+}
+
+// Drops the first fifth of a tick, in which old notes stop, and fades the rest in and out so that
+// one pitch doesn't smear into the others.
+fn settled(samples: [F32]) -> List<F32> {
+  rest = samples[samples.size / 5..]
+  List.filled_by(rest.size, i => rest[i] * F32(1.0 - (tau * F64(i) / F64(rest.size)).cos()))
+}
+
+// The sounder is drawn 300 Hz further on in each row, and its whistle glides between the two marks.
+fn with_glide(now: Air) -> Air {
+  sounder = now.lines.first_where(line => line.voice == 9) else return now
+  passed = [100, 200, 300].map(back => Line { ..sounder, hz: sounder.hz - back })
+  Air { ..now, lines: now.lines + passed }
+}
+
+test "every pitch that stands out of the hiss is in the same tick's row of the picture" {
+  station = stations[each(0..station_count)]
+  dial = Tuning { hz: Hz(station.hz() + each(0, 700)), span: 8000 }
+  call = List.filled_by(72, i => i * calls.interval).max_by(tick => station.strength(tick))
+    else panic("a day has calls")
+  var synth = tuned(call, dial.hz), pitches_found = 0
+  for tick in call + 6..call + 280 by 7 {
+    samples = settled(synth.record(7)[6 * samples_per_tick..])
+    now = Air.at(tick)
+    hiss = synth.gain * (0.008 + 0.04 * now.crash)
+
+    // Each column is 50 Hz wide, and the needle is at the left edge of column 80.
+    row = spectrum.levels(with_glide(now), dial, 160)
+    for away in 2..=78 {
+      if amount_of(50.0 * F64(away), samples) <= hiss { continue }
+      expect row[78 + away..82 + away].sum() + row[78 - away..82 - away].sum() > 0
+      pitches_found += 1
+    }
+  }
+
+  expect pitches_found > 40
 }
