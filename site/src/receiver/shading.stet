@@ -1,12 +1,15 @@
 // How bright each part of the picture is, and in what color.
 import ../broadcast/air { Air, faintest, loudest }
 import ../broadcast/dice { Dice }
+import ./hearing
 import ./spectrum
 import ./tuning { Tuning, Width }
 
 // The hiss never gets as bright as the faintest line.
 pub const brightest_hiss = 52
 const dimmest_line = 72
+
+type LineShade = u8 where it >= dimmest_line
 
 // A line glows for this far on each side.
 const glow_hz = 36
@@ -17,19 +20,29 @@ const grain: List<u8> = List.filled_by(16_384, i => {
 })
 
 // Brightness goes by the logarithm of the level, as loudness does.
-const line_shades: List<u8> = List.filled_by(loudest + 1, level => {
+const line_shades: List<LineShade> = List.filled_by(loudest + 1, level => {
   rise = (F64(max(level, faintest)) / F64(faintest)).ln() / (F64(loudest) / F64(faintest)).ln()
-  shade(F64(dimmest_line) + F64(255 - dimmest_line) * rise)
+  LineShade(shade(F64(dimmest_line) + F64(255 - dimmest_line) * rise))
 })
 
 fn shade(brightness: F64) -> u8 { u8(brightness.to_int_clamped(0, 255)) }
 
 // The brightness of each pixel in one row.
 pub fn row(air: Air, tuning: Tuning, width: Width) -> List<u8> {
+  claim result.size == width
+
+  // Every tone that's heard has a pixel that's well above the hiss.
+  claim every tone in hearing.tones(air, tuning.hz) {
+    tuning.column(tone.line.hz, width) is some(column) and result[column] >= brightest_hiss + 20
+  }
+
   start = Dice(air.tick).below(grain.size - width)
   var shades = grain[start..start + width].list()
   radius = 1 + glow_hz * width / tuning.span
-  for column, level in spectrum.levels(air, tuning, width) {
+  levels = spectrum.levels(air, tuning, width)
+  for column, level in levels {
+    invariant every x in 0..column { levels[x] <= 0 or shades[x] >= dimmest_line }
+
     if level > 0 { add_glow(edit shades, column, radius, line_shades[level]) }
   }
 
@@ -38,14 +51,26 @@ pub fn row(air: Air, tuning: Tuning, width: Width) -> List<u8> {
 }
 
 fn add_glow(edit shades: [u8], column: Int, radius: Int, peak: u8) {
+  proved require 0 <= column < shades.size and 1 <= radius <= 100
+  claim shades[column] >= peak
+  claim every x in 0..shades.size { shades[x] >= (old shades)[x] }
+
   for x in max(0, column - radius)..min(shades.size, column + radius + 1) {
+    invariant x <= column or shades[column] >= peak
+
     away = F64(x - column) / (F64(radius) + 0.45)
+    prove x != column or away == 0.0
+    prove x != column or 1.0 - away * away == 1.0
+    prove x != column or F64(peak) * (1.0 - away * away) == F64(peak)
     shades[x] = max(shades[x], shade(F64(peak) * (1.0 - away * away)))
   }
 }
 
 // Lightning is heard on every frequency at once, so it's a streak across the whole picture.
 fn add_crash(edit shades: [u8], crash: F64) {
+  proved require crash > 0.0
+  claim every x in 0..shades.size { shades[x] >= (old shades)[x] }
+
   for edit pixel in shades {
     pixel = shade(F64(pixel) * (1.0 + 0.3 * crash) + 8.0 + 55.0 * crash)
   }
