@@ -36,6 +36,7 @@ pub data Air {
 
 pub fn Air.at(tick: Tick) -> Air {
   claim result.tick == tick
+  claim every id, station in stations { result.strengths[id] == station.strength(tick) }
 
   var air = Air { tick, crash: crash_at(tick) }
   for id, station in stations {
@@ -48,6 +49,9 @@ pub fn Air.at(tick: Tick) -> Air {
 }
 
 fn Air.add_station(edit self, station: Station, strength: Percent) {
+  // A station goes into the air at the strength that it has just then, and never with none.
+  proved require strength == station.strength(@tick) and strength > 0
+
   carrier = F64(strength) / 100.0 * fading(station, @tick)
   @add_carrier(station.hz(), carrier)
   @add_sidebands(station.hz(), program.sound(station, @tick), carrier)

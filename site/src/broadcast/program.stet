@@ -28,7 +28,7 @@ pub fn sound(station: Station, tick: Tick) -> List<Partial> {
 
 // Every call that a station ever makes is the same as its first, tick for tick.
 pub proof fn keeps_its_signature(station: Station, tick: Tick) {
-  require tick.floor_mod(20 * ticks.per_minute) < calls.length
+  require tick.floor_mod(20 * ticks.per_minute) < 180
   claim identical(
     sound(station, tick),
     calls.signature(station, tick.floor_mod(20 * ticks.per_minute)),

@@ -19,6 +19,7 @@ pub fn Rehearsal.is_playing(self, tick: Tick) -> Bool {
 // The air as the set receives it.
 pub fn air_with(rehearsal: Rehearsal?, tick: Tick) -> Air {
   claim result.tick == tick
+  claim every id, station in stations { result.strengths[id] == station.strength(tick) }
 
   var now = Air.at(tick)
   if rehearsal is some(it) and it.is_playing(tick) {

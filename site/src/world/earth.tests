@@ -12,6 +12,12 @@ test "the sun rises at home at about seven, and sets at about five" {
   expect is_up == [false, false, true, true, true, false]
 }
 
+test "twilight ends when the sun is seven degrees below the horizon" {
+  sun = point(0.0, 0.0)
+  lights = [83.0, 89.9, 90.1, 96.0, 97.0].map(east => light_at(point(0.0, east), sun))
+  expect lights == [100, 50, 49, 6, 0]
+}
+
 test "darkness moves from east to west" {
   sun = sun_at(at(18, 0))
   expect light_at(point(0.0, 60.0), sun) == 0

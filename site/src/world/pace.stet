@@ -25,6 +25,13 @@ pub fn is_far_behind(shown: Tick, due: Tick) -> Bool { due - shown > most_lag }
 
 // The ticks to show next, when `shown` was the last one and it's now `due`.
 pub fn next_ticks(shown: Tick, due: Tick) -> List<Tick> {
+  // The picture never runs ahead of the clock, and never stalls while it's behind.
+  claim every tick in result { tick <= due and (tick > shown or due < shown) }
+  claim result.is_empty() == (shown == due)
+
+  // A page that's up to two seconds late misses nothing.
+  claim if 0 <= (due - shown) * ticks.tick_ms <= 2000 { result == range_list(shown + 1, due + 1) }
+
   if due < shown { return [due] }
   if is_far_behind(shown, due) { return [shown + max(most_lag, (due - shown) / 12)] }
   List.filled_by(due - shown, i => shown + 1 + i)

@@ -3,6 +3,11 @@ test "a clock that's a little behind shows every tick that it missed" {
   expect next_ticks(10, 13) == [11, 12, 13]
 }
 
+test "a clock hurries once it's more than two seconds behind" {
+  expect not is_far_behind(10, 60) and is_far_behind(10, 61)
+  expect next_ticks(10, 61) == [60]
+}
+
 test "the band follows a real clock that's been set back" { expect next_ticks(9000, 13) == [13] }
 
 test "even a month's sleep is caught up within a few seconds" {

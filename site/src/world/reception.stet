@@ -23,12 +23,12 @@ pub type Km = Int where 0 <= it <= 20_016
 // `lights` has the light at each point along the path.
 pub fn strength(khz: Khz, km: Km, lights: [Percent]) -> Percent {
   // A far station is never heard while the sun is up anywhere on its path.
-  claim if km >= far_km and result > 0 {
+  claim if km >= 4000 and result > 0 {
     every light in lights { light < sunset }
   }
 
   // It's never lost in full darkness, either.
-  claim if km >= far_km and lights.all(light => light == 0) { result >= readable }
+  claim if km >= 4000 and lights.all(light => light == 0) { result >= readable }
 
   brightest = lights.max() else 0
   daylight = if brightest == 0 { 0 } else { lights.sum(light => Int(light)) / lights.size }

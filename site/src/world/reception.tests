@@ -29,3 +29,7 @@ test "only a very long, fully dark path echoes" {
 test "any path has a strength" (khz: Khz, km: Km, lights: List<Percent>) {
   expect strength(khz, km, lights) <= 100 - km / 300
 }
+
+test "a station that's just short of far can be heard with the sun up" {
+  expect strength(6300, 3999, day) == 28  // It loses 13 to distance, and 59 to daylight.
+}

@@ -34,6 +34,11 @@ pub fn Station.hours_text(self) -> Text { @sessions.map(session => session.text(
 
 // The light at each point between the listener and the station.
 pub fn Station.lights(self, tick: Tick) -> List<Percent> {
+  // No point on the path is left out, and each is lit by the sun of that very tick.
+  spec path = earth.path_to(@position)
+  claim result.size == path.size == 25
+  claim every i, point in path { result[i] == earth.light_at(point, earth.sun_at(tick)) }
+
   sun = earth.sun_at(tick)
   earth.path_to(@position).map(point => earth.light_at(point, sun))
 }
@@ -55,6 +60,10 @@ pub table Outlook | label: Str {
 
 // Whether the station can be made out, and if not, why.
 pub fn Station.outlook(self, tick: Tick) -> Outlook {
+  // The handbook never promises a station that can't be made out, or hides one that can.
+  claim (result == :clear) == (@strength(tick) >= reception.readable)
+  claim (result != :off_air) == any session in @sessions { timetable.is_running(session, tick) }
+
   if not timetable.is_on_air(@sessions, tick) { return :off_air }
   if @strength(tick) >= reception.readable { return :clear }
   would_darkness_help = reception.strength(@khz, @km(), [0]) >= reception.readable
