@@ -22,10 +22,17 @@ pub Logbook is Json
 pub fn Logbook.new() -> Logbook { Logbook { cards: [] } }
 
 pub fn Logbook.card_from(self, id: StationId) -> Card? {
+  claim (result is not none) == @has(id)
+  claim if result is some(card) {
+    @cards.has(card) and card.call_sign == stations[id].call_sign
+  }
+
   @cards.first_where(card => card.call_sign == stations[id].call_sign)
 }
 
 pub fn Logbook.has(self, id: StationId) -> Bool {
+  claim result == any card in @cards { card.call_sign == stations[id].call_sign }
+
   @cards.any(card => card.call_sign == stations[id].call_sign)
 }
 
@@ -39,6 +46,10 @@ pub fn Logbook.send(edit self, report: Report, notes: Notes) -> Bool {
       and notes.is_whole(report.heard)
       and not (old self).has(report.heard))
   claim if result { @has(report.heard) and @cards.size == old @cards.size + 1 }
+  claim if result {
+    @cards.last() == Card { call_sign: stations[report.heard].call_sign, heard_at: report.heard_at }
+  }
+
   claim if not result { identical(self, old self) }
 
   // No report, right or wrong, loses or alters a card.
@@ -55,10 +66,16 @@ pub fn Logbook.send(edit self, report: Report, notes: Notes) -> Bool {
 // The stations to choose among, by name. The others are its neighbors, so that the globe doesn't
 // give the answer away, and are ones that haven't been logged for as long as there are any.
 pub fn Logbook.choices(self, heard: StationId) -> List<StationId> {
+  // Whichever cards have been earned, the right name is always on offer.
+  claim result.has(heard)
+
   ranked = station_ids.sorted_by(id => {
     apart = (stations[id].position - stations[heard].position).length()
     (id != heard, @has(id), (apart * 1000.0).to_int_clamped())
   })
 
+  prove station_ids[heard] == heard
+  prove ranked.has(heard)
+  prove ranked[0] == heard
   ranked[..choice_count].sorted_by(id => stations[id].name)
 }

@@ -10,7 +10,11 @@ import ../world/tune { Note }
 
 pub type Notes { heard: Set<(StationId, Int)> }
 
-pub fn Notes.new() -> Notes { Notes { heard: Set() } }
+pub fn Notes.new() -> Notes {
+  claim result.heard.is_empty()
+
+  Notes { heard: Set() }
+}
 
 pub fn Notes.has(self, id: StationId, position: Int) -> Bool { @heard.has((id, position)) }
 
@@ -42,9 +46,26 @@ pub fn Notes.listen(edit self, air: Air, needle: Hz) {
         and calls.note_at(stations[id], air.tick) == position)
   }
 
+  // Such a note is always taken down, and none is ever lost by listening.
+  claim every id: StationId {
+    if air.strengths[id] >= readable
+        and -250 <= stations[id].hz() - needle <= 250
+        and calls.note_at(stations[id], air.tick) is some(position) {
+      @has(id, position)
+    }
+  }
+
+  claim every (id, position) in old @heard { @has(id, position) }
+
   id = hearing.locked_station(air, needle) else return
   position = calls.note_at(stations[id], air.tick) else return
   if air.strengths[id] >= readable { @heard.add((id, position)) }
 }
 
-pub fn Notes.tear_up(edit self, id: StationId) { @heard.retain(it => it.0 != id) }
+pub fn Notes.tear_up(edit self, id: StationId) {
+  // This loses all of one tune, and nothing else.
+  claim every (other, position) in @heard { other != id and (old self).has(other, position) }
+  claim every (other, position) in old @heard { other == id or @has(other, position) }
+
+  @heard.retain(it => it.0 != id)
+}
