@@ -17,10 +17,12 @@ import ./world/ticks
 task keep_time {
   night.begin()
   loop {
+    // If the page is late, a set that's switched on meanwhile has missed the ticks before that.
+    was_on = speaker.is_on
     await sleep(Duration.from_ms(ticks.tick_ms - Clock.now().ms().floor_mod(ticks.tick_ms)))
     for tick in night.next_ticks() {
       now = air_with(speaker.practice, tick)
-      if speaker.is_on and speaker.rehearsing is none and not night.is_hurrying { desk.listen(now) }
+      if was_on and speaker.plays_band_at(tick) { desk.listen(now) }
       night.record(now)
     }
   }

@@ -1,4 +1,5 @@
 import test_tabs { css, open_tab, wait }
+import ./views/helpers { put_clock_forward }
 
 with test_tabs
 
@@ -20,6 +21,14 @@ test "dozing twice in a hurry passes two hours, which a reload doesn't undo" {
   expect tab.texts(css(".clock b")) == ["23:15"]
   tab.reload()
   expect tab.texts(css(".clock b")) == ["23:15"]
+}
+
+test "a doze in a tab that has missed another tab's doesn't turn the clock back" {
+  tab = open_tab("/")
+  put_clock_forward(tab, 3 * ticks.per_hour, is_heard: false)
+  tab.click("Doze an hour")
+  tab.reload()
+  expect tab.texts(css(".clock b")) == ["00:14"]
 }
 
 test "the day can be slept through, and a second press doesn't oversleep" {

@@ -13,6 +13,7 @@ live setting = storage.slot("night-dial.clock", @first_setting)
 pub var history: List<Frozen<Air>> = []
 pub var rows_made = 0
 pub var is_hurrying = false
+var was_far_behind = false
 
 pub live latest = @history.last() else Frozen.of(Air { tick: 0 })
 pub live now = @latest.tick
@@ -26,14 +27,20 @@ pub fn begin() {
   for tick in last - history_size + 1..=last { record(Air.at(tick)) }
 }
 
-// Time only goes forward, so a tick that has already passed changes nothing.
+// This starts from the newest saved setting, since a frozen tab may have missed another's doze.
 pub fn skip_to(tick: Tick) {
-  @setting.set(Setting { lead: @setting.value.lead + max(0, tick - due()) })
+  moment = Clock.now()
+  @setting.change(it => it.skip_to(tick, moment))
 }
 
 pub fn next_ticks() -> List<Tick> {
-  @is_hurrying = pace.is_far_behind(@now, due())
-  pace.next_ticks(@now, due())
+  goal = due()
+  is_far_behind = pace.is_far_behind(@now, goal)
+
+  // A hurry ends with a run of ticks that all come at once, and nobody hears those either.
+  @is_hurrying = is_far_behind or @was_far_behind
+  @was_far_behind = is_far_behind
+  pace.next_ticks(@now, goal)
 }
 
 pub fn record(take next: Air) {

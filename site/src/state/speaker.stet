@@ -4,6 +4,7 @@ import sound
 import ../broadcast/rehearsal { Rehearsal }
 import ../receiver/synth { Knobs, Synth }
 import ../world/stations { StationId, stations }
+import ../world/ticks { Tick }
 import ./night
 import ./radio
 
@@ -29,6 +30,11 @@ live knobs = Knobs {
   needle: @needle,
   volume: if night.is_hurrying { 0.0 } else { (F64(@volume) / 100.0).powi(2) },
   rehearsal: @practice,
+}
+
+pub fn plays_band_at(tick: Tick) -> Bool {
+  is_drowned_out = @practice is some(it) and it.is_playing(tick)
+  @is_on and not night.is_hurrying and not is_drowned_out
 }
 
 pub fn set_volume(percent: Int) { @volume = percent }

@@ -69,3 +69,14 @@ test "a card that the first release saved still says the same, and shows the sam
   expect notes.filter_map(note => tab.attribute(note, "x")).join(" ")
     == "15 35 45 55 75 85 95 115 125"
 }
+
+test "a card with a wild time on it doesn't break the album" {
+  tab = open_tab("/")
+  tab.store(
+    :local,
+    "night-dial.logbook",
+    `{"cards":[{"call_sign":"MRM","heard_at":9223372036854775807},{"call_sign":"KRF","heard_at":5}]}`,
+  )
+  tab.click("Cards, 2 of 20")
+  expect tab.texts(css(".album h3")) == ["Radio Marram", "Radio Karafuu"]
+}

@@ -1,4 +1,6 @@
+import json
 import test_tabs { BrowserTab, open_tab, wait }
+import ../world/pace { Setting }
 
 // Opens the page, which is tuned to Radio Karafuu, and listens through its call at 21:20.
 pub fn hear_first_tune() -> BrowserTab {
@@ -8,4 +10,12 @@ pub fn hear_first_tune() -> BrowserTab {
   tab.click("Skip the wait")
   wait(8s)
   tab
+}
+
+// Changes the saved clock as another tab would, which leaves this one behind until its next tick.
+pub fn put_clock_forward(tab: BrowserTab, tick_count: Int, is_heard: Bool = true) {
+  saved = tab.stored(:local, "night-dial.clock") else panic("the clock is saved")
+  setting = json.try_decode<Setting>(saved) else panic("the clock can be read")
+  later = Setting { lead: setting.lead + tick_count }
+  tab.store(:local, "night-dial.clock", json.encode(later), is_heard: is_heard)
 }

@@ -1,5 +1,5 @@
 import test_tabs { BrowserTab, becomes_true, css, open_tab, wait }
-import ./helpers { hear_first_tune }
+import ./helpers { hear_first_tune, put_clock_forward }
 
 with test_tabs
 
@@ -58,6 +58,30 @@ test "nothing is taken down while the set is off, or while dozing" {
   tab.click("Doze an hour")
   wait(3s)
   expect heading(tab) == "Who is this?" and notes_shown(tab) == 0
+}
+
+test "a listener who wakes partway through a tune has missed its first notes" {
+  set_time_limit(120s)
+  tab = open_tab("/")
+  tab.set_frame_rate(5)
+  tab.click("Switch on and listen")
+  wait(11900ms)
+
+  // This doze takes about 1.3 seconds, and so ends during the fourth note of the call at 22:20.
+  tab.click("Doze an hour")
+  wait(1600ms)
+  expect notes_shown(tab) == 1
+}
+
+test "ticks that a late page missed while the set was off aren't taken down afterward" {
+  set_time_limit(120s)
+  tab = open_tab("/")
+  tab.set_frame_rate(5)
+  wait(12s)
+  put_clock_forward(tab, 30)  // This brings it to the fourth note.
+  tab.click("Switch on and listen")
+  wait(200ms)
+  expect notes_shown(tab) == 1
 }
 
 test "a whole tune waits for its name between stations, and isn't mixed up with the next" {
@@ -122,6 +146,19 @@ test "nothing is taken down under a practice tune, which stops when the dial is 
   tab.type("Tuning", "6134000")
   wait(100ms)
   expect advice(tab) == "That's its signature tune. Stay tuned while it's taken down…"
+}
+
+test "a practice tune drowns out its first tick too, if the page has missed a few" {
+  set_time_limit(120s)
+  tab = open_tab("/")
+  tab.set_frame_rate(5)
+  tab.click("Switch on and listen")
+  wait(11920ms)
+  put_clock_forward(tab, 2)  // This brings it to the first tick of the call.
+  tab.click("Play the tune of Radio Marram")
+  wait(1s)
+  expect advice(tab) == "Your practice oscillator is drowning it out."
+  expect notes_shown(tab) == 0
 }
 
 test "a higher note is drawn higher, and a longer one longer" {

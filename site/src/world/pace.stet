@@ -21,6 +21,13 @@ pub fn Setting.new(first_visit: Moment) -> Setting {
 
 pub fn Setting.tick_at(self, moment: Moment) -> Tick { real_tick(moment) + @lead }
 
+pub fn Setting.skip_to(edit self, tick: Tick, now: Moment) {
+  // Time only goes forward, so a tick that has already passed changes nothing.
+  claim @tick_at(now) == max(tick, (old self).tick_at(now))
+
+  @lead += max(0, tick - @tick_at(now))
+}
+
 pub fn is_far_behind(shown: Tick, due: Tick) -> Bool { due - shown > most_lag }
 
 // The ticks to show next, when `shown` was the last one and it's now `due`.

@@ -26,7 +26,7 @@ pub fn start_of_minute(tick: Tick) -> Tick { tick - tick.floor_mod(per_minute) }
 pub fn day_fraction(tick: Tick) -> F64 { F64(tick.floor_mod(per_day)) / F64(per_day) }
 
 // Nights are counted from noon to noon, so that midnight doesn't cut one in two.
-pub fn night_of(tick: Tick) -> Int { (tick + per_day / 2).floor_div(per_day) }
+pub fn night_of(tick: Tick) -> Int { tick.floor_div(per_day) + hour_of(tick) / 12 }
 
 pub fn clock_text(tick: Tick) -> Text {
   minute = tick.floor_mod(per_hour) / per_minute
