@@ -80,3 +80,20 @@ test "a card with a wild time on it doesn't break the album" {
   tab.click("Cards, 2 of 20")
   expect tab.texts(css(".album h3")) == ["Radio Marram", "Radio Karafuu"]
 }
+
+test "a card is printed by itself" {
+  tab = hear_first_tune()
+  tab.click("It's Radio Karafuu")
+  others = [css(".masthead"), css(".waterfall"), css(".shelf"), css(".tally")]
+  expect others.all(other => tab.is_visible(other))
+  tab.set_printing(true)
+  expect tab.texts(css(".qsl h3")) == ["Radio Karafuu"] and tab.is_visible(css(".qsl .staff"))
+  expect not others.any(other => tab.is_visible(other))
+}
+
+test "a browser that can't save still gives a card for the evening" {
+  tab = hear_first_tune()
+  tab.set_storage_full(true)
+  tab.click("It's Radio Karafuu")
+  expect tab.texts(css("dialog h3")) == ["Radio Karafuu"]
+}

@@ -18,6 +18,14 @@ test "naming a station puts a pin where it is" {
   expect tab.attribute(css(".pin"), "transform") == "translate(25.8 48.1)"
 }
 
+test "saved cards have their pins at the next visit, even for a station that's off the air" {
+  tab = open_tab("/")
+  cards = `[{"call_sign":"BYU","heard_at":78100},{"call_sign":"HLC","heard_at":64100}]`
+  tab.store(:local, "night-dial.logbook", `{"cards":` + cards + "}")
+  tab.reload()
+  expect tab.texts(css(".pin text")) == ["HLC", "BYU"]
+}
+
 test "the globe shows the open paths by night, and the sunlight that closes them" {
   tab = open_tab("/")
   wait(2s)

@@ -21,6 +21,15 @@ test "the handbook gives a station's distance, rough frequency, hours and state"
   expect cells(tab)[3] == "Off the air"
 }
 
+test "each row has its own station's tune, and all of its sessions" {
+  tab = open_tab("/")
+  expect tab.texts(css(".hours small"))[..2] == ["05:00–13:00, 15:00–01:00", "01:00–00:00"]
+  expect tab.attribute(css("[aria-label='Play the tune of Bayou Midnight'] .staff"), "aria-label")
+    == "A note, same, down, down, up, down, down, up, down"
+  expect tab.attribute(css("{karafuu} .staff"), "aria-label")
+    == "A note, up, up, up, down, up, down, down, down, up"
+}
+
 test "a bar is lit from dusk at home until dawn in Zanzibar, and marks the time" {
   tab = open_tab("/")
   expect tab.attribute(css("{karafuu} .spell-clear"), "x") == "310"      // 17:10

@@ -135,6 +135,29 @@ test "a tune that's played for comparison appears in the picture" {
   expect tab.color_at(css(".waterfall"), middle, 150.0).r < 70
 }
 
+// Anywhere else, its carrier would whistle and its notes would be out of tune.
+test "a practice tune goes on the frequency that the set has locked on to" {
+  tab = open_tab("/")
+  tab.set_frame_rate(5)
+  tab.type("Tuning", "6150200")
+  for _ in 0..4 { tab.click("Zoom in") }
+  tab.click("Play the tune of Skerry Light")
+  wait(1s)
+  width = tab.bounding_box(css(".waterfall")).width
+  expect tab.color_at(css(".waterfall"), width * 0.475, 10.0).r > 200
+  expect tab.color_at(css(".waterfall"), width * 0.5, 10.0).r < 70
+}
+
+test "a tune is taken down in a tab that's hidden" {
+  tab = open_tab("/")
+  tab.click("Switch on and listen")
+  tab.click("Skip the wait")
+  tab.hide()
+  wait(8s)
+  tab.show()
+  expect heading(tab) == "Whose tune was that?"
+}
+
 test "nothing is taken down under a practice tune, which stops when the dial is turned" {
   tab = open_tab("/")
   tab.set_frame_rate(5)
