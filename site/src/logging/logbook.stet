@@ -74,8 +74,8 @@ pub fn Logbook.choices(self, heard: StationId) -> List<StationId> {
     (id != heard, @has(id), (apart * 1000.0).to_int_clamped())
   })
 
+  // The station that was heard is in the list, and ranks first.
   prove station_ids[heard] == heard
-  prove ranked.has(heard)
   prove ranked[0] == heard
   ranked[..choice_count].sorted_by(id => stations[id].name)
 }

@@ -59,6 +59,8 @@ fn add_glow(edit shades: [u8], column: Int, radius: Int, peak: u8) {
     invariant x <= column or shades[column] >= peak
 
     away = F64(x - column) / (F64(radius) + 0.45)
+
+    // In the line's own column, nothing is lost to rounding.
     prove x != column or away == 0.0
     prove x != column or 1.0 - away * away == 1.0
     prove x != column or F64(peak) * (1.0 - away * away) == F64(peak)
