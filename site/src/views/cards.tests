@@ -97,3 +97,13 @@ test "a browser that can't save still gives a card for the evening" {
   tab.click("It's Radio Karafuu")
   expect tab.texts(css("dialog h3")) == ["Radio Karafuu"]
 }
+
+test "a saved logbook with two cards from one station is refused" {
+  tab = open_tab("/")
+  card = `{"call_sign":"KRF","heard_at":5}`
+  tab.store(:local, "night-dial.logbook", "\{\"cards\":[{card}]}")
+  expect tab.is_visible("Cards, 1 of 20")
+  tab.store(:local, "night-dial.logbook", "\{\"cards\":[{card},{card}]}")
+  tab.reload()
+  expect tab.is_visible("Cards, 0 of 20")
+}
