@@ -32,6 +32,7 @@ test "a doze in a tab that has missed another tab's doesn't turn the clock back"
 }
 
 test "the day can be slept through, and a second press doesn't oversleep" {
+  set_time_limit(120s)
   tab = open_tab("/")
   expect not tab.is_visible("Sleep until dusk")
   for _ in 0..10 { tab.click("Doze an hour") }

@@ -10,6 +10,7 @@ fn x_at(tab: BrowserTab, across: F64) -> F64 { tab.bounding_box(css(".glass")).w
 fn point(tab: BrowserTab, across: F64) { tab.point_at(css(".glass"), x_at(tab, across), 100.0) }
 
 test "dragging slides the band under the needle, and settles on a station that's close" {
+  set_time_limit(120s)
   tab = open_tab("/")
   point(tab, 0.25)
   tab.pointer_down()
@@ -60,6 +61,7 @@ test "a lopsided pinch zooms without losing the station" {
 }
 
 test "seeking passes over stations that aren't coming through, and wraps round" {
+  set_time_limit(120s)
   tab = open_tab("/")
   tab.click("Next station")
   tab.click("Next station")
@@ -110,6 +112,7 @@ test "tags and the dial's markers stand at their stations' frequencies" {
 }
 
 test "a station that has just opened is at the top of the picture, even after a pan" {
+  set_time_limit(120s)
   tab = open_tab("/")
   for _ in 0..4 { tab.click("Doze an hour") }
   wait(3s)

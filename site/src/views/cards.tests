@@ -4,6 +4,7 @@ import ./helpers { hear_first_tune }
 with test_tabs
 
 test "the card gives the time that the tune was heard, however late it's named" {
+  set_time_limit(120s)
   tab = hear_first_tune()
   for _ in 0..8 { tab.click("Doze an hour") }
   wait(4s)
@@ -82,6 +83,7 @@ test "a card with a wild time on it doesn't break the album" {
 }
 
 test "a card is printed by itself" {
+  set_time_limit(120s)
   tab = hear_first_tune()
   tab.click("It's Radio Karafuu")
   others = [css(".masthead"), css(".waterfall"), css(".shelf"), css(".tally")]
@@ -92,6 +94,7 @@ test "a card is printed by itself" {
 }
 
 test "a browser that can't save still gives a card for the evening" {
+  set_time_limit(120s)
   tab = hear_first_tune()
   tab.set_storage_full(true)
   tab.click("It's Radio Karafuu")

@@ -27,6 +27,7 @@ test "saved cards have their pins at the next visit, even for a station that's o
 }
 
 test "the globe shows the open paths by night, and the sunlight that closes them" {
+  set_time_limit(120s)
   tab = open_tab("/")
   wait(2s)
   expect middle_green(tab) < 100

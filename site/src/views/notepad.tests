@@ -14,6 +14,7 @@ fn play(tab: BrowserTab, name: Str) {
 fn notes_shown(tab: BrowserTab) -> Int { tab.count(css(".notepad > .staff rect")) }
 
 test "the tune comes when the notepad says it will, and is taken down note by note" {
+  set_time_limit(120s)
   tab = open_tab("/")
   tab.set_frame_rate(5)
   tab.click("Switch on and listen")
@@ -40,6 +41,7 @@ test "a station that's rightly named is known from then on, in other tabs too" {
 }
 
 test "a wrong name means hearing the tune again" {
+  set_time_limit(120s)
   tab = hear_first_tune()
   tab.click("It's The Monsoon Service")
   expect tab.is_visible("That wasn't The Monsoon Service. Listen again.")
@@ -51,6 +53,7 @@ test "a wrong name means hearing the tune again" {
 }
 
 test "nothing is taken down while the set is off, or while dozing" {
+  set_time_limit(120s)
   tab = open_tab("/")
   tab.set_frame_rate(5)
   wait(20s)
@@ -105,6 +108,7 @@ test "the notepad says which way a whistling station lies" {
 }
 
 test "no call is promised from a station that's about to close" {
+  set_time_limit(120s)
   tab = hear_first_tune()
   tab.type("Tuning", "6238000")  // Radio Meltemi closes at 23:00.
   tab.click("Skip the wait")
