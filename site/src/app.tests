@@ -31,6 +31,14 @@ test "a doze in a tab that has missed another tab's doesn't turn the clock back"
   expect tab.texts(css(".clock b")) == ["00:14"]
 }
 
+test "a doze takes a clock that's near its limit as far as it can be saved" {
+  tab = open_tab("/")
+  tab.store(:local, "night-dial.clock", `{"lead":999999999000}`)
+  tab.reload()
+  tab.click("Doze an hour")
+  expect tab.stored(:local, "night-dial.clock") == `{"lead":999999999999}`
+}
+
 test "the day can be slept through, and a second press doesn't oversleep" {
   set_time_limit(120s)
   tab = open_tab("/")
