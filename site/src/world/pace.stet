@@ -24,6 +24,7 @@ pub fn Setting.tick_at(self, moment: Moment) -> Tick { real_tick(moment) + @lead
 pub fn Setting.skip_to(edit self, tick: Tick, now: Moment) {
   // Time only goes forward, so a tick that has already passed changes nothing.
   claim @tick_at(now) == max(tick, (old self).tick_at(now))
+  claim never panics
 
   @lead += max(0, tick - @tick_at(now))
 }
