@@ -8,9 +8,12 @@ const first_evening = ticks.at(21, 14)
 // A clock that's further behind than this hurries, and skips ticks to catch up.
 const most_lag = 2 * ticks.per_second
 
+// This is over a thousand real years.
+const most_lead = 999_999_999_999
+
 // The band's clock is this many ticks ahead of the real one. It's saved, so that the stations carry
 // on while the page is closed.
-pub data Setting { lead: Int } where -1_000_000_000_000 < lead < 1_000_000_000_000
+pub data Setting { lead: Int } where -most_lead <= lead <= most_lead
 pub Setting is Json
 
 fn real_tick(moment: Moment) -> Tick { moment.ms().floor_div(ticks.tick_ms) }
@@ -23,10 +26,11 @@ pub fn Setting.tick_at(self, moment: Moment) -> Tick { real_tick(moment) + @lead
 
 pub fn Setting.skip_to(edit self, tick: Tick, now: Moment) {
   // Time only goes forward, so a tick that has already passed changes nothing.
-  claim @tick_at(now) == max(tick, (old self).tick_at(now))
+  spec furthest = real_tick(now) + 999_999_999_999
+  claim @tick_at(now) == max(min(tick, furthest), (old self).tick_at(now))
   claim never panics
 
-  @lead += max(0, tick - @tick_at(now))
+  @lead = tick.clamp(@tick_at(now), real_tick(now) + most_lead) - real_tick(now)
 }
 
 pub fn is_far_behind(shown: Tick, due: Tick) -> Bool { due - shown > most_lag }
