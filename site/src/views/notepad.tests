@@ -87,6 +87,19 @@ test "ticks that a late page missed while the set was off aren't taken down afte
   expect notes_shown(tab) == 1
 }
 
+test "ticks that a late page missed while it was tuned away aren't taken down afterward" {
+  set_time_limit(120s)
+  tab = open_tab("/")
+  tab.set_frame_rate(5)
+  tab.click("Switch on and listen")
+  tab.type("Tuning", "6173000")
+  wait(12s)
+  put_clock_forward(tab, 30)  // This brings it to the fourth note.
+  tab.type("Tuning", "6165000")
+  wait(200ms)
+  expect notes_shown(tab) == 1
+}
+
 test "a whole tune waits for its name between stations, and isn't mixed up with the next" {
   tab = hear_first_tune()
   tab.type("Tuning", "6173000")
