@@ -100,6 +100,56 @@ test "ticks that a late page missed while it was tuned away aren't taken down af
   expect notes_shown(tab) == 1
 }
 
+// Each of these can keep Radio Karafuu from being heard, until it's used again.
+type Control = switch | dial | practice
+
+fn toggle(tab: BrowserTab, control: Control) {
+  match control {
+    :switch => tab.click("Power")
+    :dial =>
+      tab.type("Tuning", if tab.value("Tuning") == "6165000" { "6173000" } else { "6165000" })
+    :practice => tab.click("Play the tune of Radio Marram")
+  }
+}
+
+test "a page that stalls takes down just what was heard, whichever control is used and when" {
+  set_time_limit(240s)
+  control = each(Control.switch, Control.dial, Control.practice)
+  (hears_at_first, stalls_first) = (each(false, true), each(false, true))
+  tab = open_tab("/")
+  tab.set_frame_rate(1)
+  put_clock_forward(tab, 290)  // The call is ten ticks away.
+  tab.reload()
+  tab.click("Switch on and listen")
+  if not hears_at_first { toggle(tab, control) }
+  wait(80ms)
+
+  // The stall covers three whole notes, and ends in the fourth.
+  if not stalls_first { toggle(tab, control) }
+  put_clock_forward(tab, 40)
+  if stalls_first { toggle(tab, control) }
+  wait(80ms)
+
+  // Bring the station's page of the notepad back, without hearing any more.
+  if tab.attribute("Power", "aria-pressed") == "true" { tab.click("Power") }
+  tab.type("Tuning", "6165000")
+  hears_during_stall = hears_at_first == stalls_first
+  expect notes_shown(tab) == if hears_during_stall { 4 } else if hears_at_first { 0 } else { 1 }
+}
+
+test "a practice tune that was heard during a stall is in the picture, though it's then stopped" {
+  tab = open_tab("/")
+  tab.set_frame_rate(5)
+  tab.type("Tuning", "6173000")
+  tab.click("Play the tune of Radio Marram")
+  put_clock_forward(tab, 40)
+  tab.click("Play the tune of Radio Marram")
+  wait(400ms)
+  middle = tab.bounding_box(css(".waterfall")).width / 2.0
+  expect tab.color_at(css(".waterfall"), middle, 2.0).r < 70
+  expect tab.color_at(css(".waterfall"), middle, 40.0).r > 200
+}
+
 test "a whole tune waits for its name between stations, and isn't mixed up with the next" {
   tab = hear_first_tune()
   tab.type("Tuning", "6173000")
