@@ -13,19 +13,37 @@ import ./views/notepad { Notepad }
 import ./views/shelf { Shelf }
 import ./world/ticks
 
+// How the controls have stood since the page last caught up with the clock.
+var standing = speaker.setup
+
 // This runs on a timer, since a hidden tab gets no frames and someone may still be listening to it.
 task keep_time {
   night.begin()
   loop {
-    // If the page is late, a set that's switched on meanwhile has missed the ticks before that.
-    was_on = speaker.is_on
     await sleep(Duration.from_ms(ticks.tick_ms - Clock.now().ms().floor_mod(ticks.tick_ms)))
-    for tick in night.next_ticks() {
-      now = air_with(speaker.practice, tick)
-      if was_on and speaker.plays_band_at(tick) { desk.listen(now) }
-      night.record(now)
-    }
+    catch_up()
   }
+}
+
+// The sound goes on while the page is late, so the ticks that it missed belong to the old controls.
+task follow_controls {
+  loop {
+    await until speaker.setup != @standing
+    catch_up()
+  }
+}
+
+fn catch_up() {
+  due = night.next_ticks()
+  for tick in due {
+    // The newest tick is still being played.
+    setup = if tick == due.last() { speaker.setup } else { @standing }
+    now = air_with(setup.practice, tick)
+    if setup.plays_band_at(tick) and not night.is_hurrying { desk.listen(now, setup.needle) }
+    night.record(now)
+  }
+
+  @standing = speaker.setup
 }
 
 view Page() {

@@ -4,6 +4,7 @@ import ../broadcast/air { Air }
 import ../logging/logbook { Logbook, Report }
 import ../logging/notes { Notes }
 import ../receiver/hearing
+import ../receiver/tuning { Hz }
 import ../world/stations { StationId, station_ids }
 import ../world/ticks { Tick }
 import ./radio
@@ -26,11 +27,11 @@ pub live subject: StationId? = match @last_heard {
   else => radio.locked
 }
 
-pub fn listen(now: Air) {
-  id = hearing.locked_station(now, radio.dial.hz) else return
+pub fn listen(now: Air, needle: Hz) {
+  id = hearing.locked_station(now, needle) else return
   @last_heard = id
   if @pad.is_whole(id) { return }
-  @pad.listen(now, radio.dial.hz)
+  @pad.listen(now, needle)
   if @pad.is_whole(id) { @finished_at[id] = now.tick }
 }
 

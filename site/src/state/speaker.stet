@@ -3,6 +3,7 @@ import browser
 import sound
 import ../broadcast/rehearsal { Rehearsal }
 import ../receiver/synth { Knobs, Synth }
+import ../receiver/tuning { Hz }
 import ../world/stations { StationId, stations }
 import ../world/ticks { Tick }
 import ./night
@@ -11,7 +12,7 @@ import ./radio
 pub var is_on = false
 pub var is_broken = false
 pub var volume = 70
-pub var practice: Rehearsal? = none
+var practice: Rehearsal? = none
 
 pub live rehearsing: StationId? = if @practice is some(it) and it.is_playing(night.now) {
   it.id
@@ -32,9 +33,14 @@ live knobs = Knobs {
   rehearsal: @practice,
 }
 
-pub fn plays_band_at(tick: Tick) -> Bool {
+// The controls that decide what's made of the air.
+pub data Setup { is_on: Bool, needle: Hz, practice: Rehearsal? }
+
+pub live setup = Setup { is_on: @is_on, needle: @needle, practice: @practice }
+
+pub fn Setup.plays_band_at(self, tick: Tick) -> Bool {
   is_drowned_out = @practice is some(it) and it.is_playing(tick)
-  @is_on and not night.is_hurrying and not is_drowned_out
+  @is_on and not is_drowned_out
 }
 
 pub fn set_volume(percent: Int) { @volume = percent }
