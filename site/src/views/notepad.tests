@@ -160,6 +160,19 @@ test "a whole tune waits for its name between stations, and isn't mixed up with 
   expect notes_shown(tab) == 10
 }
 
+test "a whole tune can be named after the needle has crossed another station and its own has gone" {
+  set_time_limit(120s)
+  tab = hear_first_tune()
+  tab.type("Tuning", "6181000")
+  wait(100ms)
+  tab.type("Tuning", "6173000")
+  for _ in 0..8 { tab.click("Doze an hour") }
+  wait(3s)
+  expect heading(tab) == "Whose tune was that?"
+  tab.click("It's Radio Karafuu")
+  expect tab.texts(css("dialog h3")) == ["Radio Karafuu"]
+}
+
 test "the notepad says which way a whistling station lies" {
   tab = open_tab("/")
   tab.type("Tuning", "6163000")
