@@ -63,6 +63,18 @@ pub fn Logbook.send(edit self, report: Report, notes: Notes) -> Bool {
   true
 }
 
+// The whole tune that the notepad asks about while the set is between stations.
+pub fn Logbook.next_to_name(self, notes: Notes, last_heard: StationId?) -> StationId? {
+  // No whole tune is out of reach, wherever the needle has been and whether or not it's on the air.
+  claim (result is none) == every id: StationId { @has(id) or not notes.is_whole(id) }
+  claim if result is some(id) { notes.is_whole(id) and not @has(id) }
+
+  // The tune on the notepad isn't swapped for another when its station fades.
+  claim if last_heard is some(id) and notes.is_whole(id) and not @has(id) { result == id }
+
+  if last_heard is some(id) and notes.is_whole(id) and not @has(id) { id } else { none }
+}
+
 // The stations to choose among, by name. The others are its neighbors, so that the globe doesn't
 // give the answer away, and are ones that haven't been logged for as long as there are any.
 pub fn Logbook.choices(self, heard: StationId) -> List<StationId> {

@@ -22,9 +22,9 @@ var last_heard: StationId? = none
 pub var mistake: Report? = none
 
 // The station that the notepad is open at. A whole tune stays there if its station fades away.
-pub live subject: StationId? = match @last_heard {
-  some(id) if radio.locked is none and @pad.is_whole(id) and not @log.has(id) => id
-  else => radio.locked
+pub live subject: StationId? = match radio.locked {
+  some(id) => id
+  none => @log.next_to_name(@pad, @last_heard)
 }
 
 pub fn listen(now: Air, needle: Hz) {
