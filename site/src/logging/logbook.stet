@@ -1,6 +1,6 @@
 // The cards that the listener has earned.
 import json { Json }
-import ../world/stations { StationId, station_ids, stations }
+import ../world/stations { StationId, station_count, station_ids, stations }
 import ../world/ticks { Tick }
 import ./notes { Notes }
 
@@ -72,7 +72,12 @@ pub fn Logbook.next_to_name(self, notes: Notes, last_heard: StationId?) -> Stati
   // The tune on the notepad isn't swapped for another when its station fades.
   claim if last_heard is some(id) and notes.is_whole(id) and not @has(id) { result == id }
 
-  if last_heard is some(id) and notes.is_whole(id) and not @has(id) { id } else { none }
+  if last_heard is some(id) and notes.is_whole(id) and not @has(id) { return id }
+  for id in 0..station_count {
+    if notes.is_whole(id) and not @has(id) { return id }
+  }
+
+  none
 }
 
 // The stations to choose among, by name. The others are its neighbors, so that the globe doesn't

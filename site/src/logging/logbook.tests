@@ -1,7 +1,6 @@
 import ../broadcast/air { Air }
 import ../broadcast/calls
 import ../receiver/tuning { Hz }
-import ../world/stations { station_count }
 
 test "every card can be earned at one call, once, and only by the right name" {
   var logbook = Logbook(), notes = Notes()

@@ -21,7 +21,7 @@ var last_heard: StationId? = none
 // The last report, if it was wrong.
 pub var mistake: Report? = none
 
-// The station that the notepad is open at. A whole tune stays there if its station fades away.
+// The station that the notepad is open at. Between stations, that's one whose tune is whole.
 pub live subject: StationId? = match radio.locked {
   some(id) => id
   none => @log.next_to_name(@pad, @last_heard)
