@@ -1,4 +1,4 @@
-import test_tabs { BrowserTab, becomes_true, css, open_tab, wait }
+import test_tabs { BrowserTab, becomes_true, css, open_tab, role, wait }
 import ./helpers { hear_first_tune, put_clock_forward }
 
 with test_tabs
@@ -50,6 +50,19 @@ test "a wrong name means hearing the tune again" {
   wait(8s)
   tab.click("It's Radio Karafuu")
   expect heading(tab) == "Radio Karafuu"
+}
+
+test "a wrong name that's given between stations is refused in words, until the dial is turned" {
+  set_time_limit(120s)
+  tab = hear_first_tune()
+  tab.type("Tuning", "6173000")
+  tab.click("It's The Monsoon Service")
+  expect tab.texts(role(:alert))
+    == ["The tune on 6,165 kHz wasn't The Monsoon Service. Listen again."]
+  tab.type("Tuning", "6181000")
+  expect tab.count(role(:alert)) == 0
+  tab.type("Tuning", "6165100")
+  expect tab.texts(role(:alert)) == ["That wasn't The Monsoon Service. Listen again."]
 }
 
 test "nothing is taken down while the set is off, or while dozing" {
