@@ -65,6 +65,32 @@ test "a wrong name that's given between stations is refused in words, until the 
   expect tab.texts(role(:alert)) == ["That wasn't The Monsoon Service. Listen again."]
 }
 
+// The ways that a whole tune can be on the notepad.
+type Naming = on_station | tuned_away | faded | with_another_waiting
+
+test "a wrong name is always answered, wherever the notepad goes next" {
+  set_time_limit(120s)
+  tab = hear_first_tune()
+  match each(Naming.on_station, Naming.tuned_away, Naming.faded, Naming.with_another_waiting) {
+    :on_station => {}
+    :tuned_away => tab.type("Tuning", "6173000")
+    :faded => {
+      for _ in 0..8 { tab.click("Doze an hour") }
+      wait(3s)
+    }
+    :with_another_waiting => {
+      tab.type("Tuning", "6101000")
+      tab.click("Skip the wait")
+      wait(8s)
+      tab.type("Tuning", "6173000")
+    }
+  }
+
+  wrong = if tab.is_visible("It's Radio Meltemi") { "Radio Meltemi" } else { "Pamir Observatory" }
+  tab.click("It's {wrong}")
+  expect tab.has_text(css(".notepad"), "wasn't {wrong}. Listen again.")
+}
+
 test "nothing is taken down while the set is off, or while dozing" {
   set_time_limit(120s)
   tab = open_tab("/")
