@@ -18,8 +18,9 @@ pub var pad = Notes()
 var finished_at = Map<StationId, Tick>()
 var last_heard: StationId? = none
 
-// The last report, if it was wrong.
-pub var mistake: Report? = none
+// The last report, if it was wrong, and where the needle was when it was sent.
+pub data Mistake { report: Report, needle: Hz }
+pub var mistake: Mistake? = none
 
 // The station that the notepad is open at. Between stations, that's one whose tune is whole.
 pub live subject: StationId? = match radio.locked {
@@ -32,18 +33,23 @@ pub fn listen(now: Air, needle: Hz) {
   @last_heard = id
   if @pad.is_whole(id) { return }
   @pad.listen(now, needle)
-  if @pad.is_whole(id) { @finished_at[id] = now.tick }
+  if not @pad.is_whole(id) { return }
+  @finished_at[id] = now.tick
+  if @mistake?.report.heard == id { @mistake = none }
 }
 
 // A wrong name costs the notes, so that guessing is slower than listening.
 pub fn identify(heard: StationId, named: StationId) {
   report = Report { heard, named, heard_at: @finished_at.get(heard) else return }
   taken_down = @pad
-  if @saved.change(it => it.send(report, taken_down)) {
+  _ = @saved.change(it => it.send(report, taken_down))
+
+  // The card may have come to another tab, while this one was frozen.
+  if named == heard and @log.has(heard) {
     @mistake = none
     pick_up_card(heard)
   } else {
-    @mistake = report
+    @mistake = Mistake { report, needle: radio.dial.hz }
     @pad.tear_up(heard)
   }
 }

@@ -41,6 +41,17 @@ test "two tabs that listen to one call on different stations keep both cards" {
   expect tab.texts(css(".album h3")) == ["Radio Marram", "Radio Karafuu"]
 }
 
+test "a right name isn't called wrong because another tab has already earned the card" {
+  set_time_limit(120s)
+  tab = hear_first_tune()
+  tab.type("Tuning", "6173000")
+  earned = `{"cards":[{"call_sign":"KRF","heard_at":5}]}`
+  tab.store(:local, "night-dial.logbook", earned, is_heard: false)
+  tab.click("It's Radio Karafuu")
+  expect tab.texts(css("dialog dd")) == ["6,165 kHz", "00:00", "7,363 km"]
+  expect tab.count(css(".mistake")) == 0
+}
+
 test "damaged saves leave a page that works" {
   tab = open_tab("/")
   tab.store(:local, "night-dial.logbook", `{"cards":[{"call_sign":"???","heard_at":5}]}`)

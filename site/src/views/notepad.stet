@@ -16,13 +16,24 @@ import ./staff { Staff, WholeTune }
 
 pub view Notepad() {
   <section class="notepad" aria-label="Notepad" tabindex="-1">
+    // A wrong name tears up its tune, so the notepad moves on unless that station is being heard.
+    if desk.mistake is some(it) and it.needle == radio.dial.hz and desk.subject != it.report.heard {
+      <Refusal
+        tune="The tune on {stations[it.report.heard].khz.with_commas()} kHz"
+        named={it.report.named}
+      />
+    }
     match desk.subject {
       none => <BetweenStations/>
       some(id) if desk.log.has(id) => <Known id={id}/>
-      some(id) if desk.pad.is_whole(id) => <Choices id={id}/>
+      some(id) if desk.pad.is_whole(id) => <Choices key={id} id={id}/>
       some(id) => <Unknown id={id}/>
     }
   </section>
+}
+
+view Refusal(tune: Str, named: StationId) {
+  <p class="mistake" role="alert">"{tune} wasn't {stations[named].name}. Listen again."</p>
 }
 
 view BetweenStations() {
@@ -57,8 +68,8 @@ view Unknown(id: StationId) {
   <h2>"Who is this?"</h2>
   <p class="facts">"{stations[id].khz.with_commas()} kHz"<Echo id={id}/></p>
   <Staff tune={stations[id].signature} notes={desk.pad.taken_from(id)}/>
-  if desk.mistake is some(report) and report.heard == id {
-    <p class="mistake" role="alert">"That wasn't {stations[report.named].name}. Listen again."</p>
+  if desk.mistake?.report is some(report) and report.heard == id {
+    <Refusal tune="That" named={report.named}/>
   }
   <Advice id={id}/>
 }
