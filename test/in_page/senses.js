@@ -16,8 +16,8 @@ AudioNode.prototype.connect = function (target) {
 const sleep = (ms) => new Promise((resolve) => setTimeout(resolve, ms));
 
 // A busy machine can spoil any one measurement, so this measures until it gets a right one.
-async function until(what, measure, isRight = Boolean) {
-  const deadline = Date.now() + 30_000;
+async function until(what, measure, isRight = Boolean, patienceMs = 30_000) {
+  const deadline = Date.now() + patienceMs;
   for (;;) {
     const measured = await measure();
     if (isRight(measured)) return measured;
