@@ -121,3 +121,20 @@ test "a saved logbook with two cards from one station is refused" {
   tab.reload()
   expect tab.is_visible("Cards, 0 of 20")
 }
+
+test "a card that was earned outlasts whatever becomes of the logbook in ordinary storage" {
+  set_time_limit(120s)
+  tab = hear_first_tune()
+  older = `{"cards":[{"call_sign":"MRM","heard_at":5}]}`
+  tab.store(:local, "night-dial.logbook", older)
+  tab.click("It's Radio Karafuu")
+
+  // Its last save is undone, or it's gone, or it's cut short.
+  for left in [some(older), none, some(older[..20])] {
+    tab.store(:local, "night-dial.logbook", left)
+    tab.reload()
+    tab.click("Cards, 2 of 20")
+    expect tab.texts(css(".album dd"))
+      == ["6,012 kHz", "00:00", "417 km", "6,165 kHz", "21:21", "7,363 km"]
+  }
+}
