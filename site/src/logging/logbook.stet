@@ -36,6 +36,23 @@ pub fn Logbook.has(self, id: StationId) -> Bool {
   @cards.any(card => card.call_sign == stations[id].call_sign)
 }
 
+// These cards, and the other logbook's from any station that hasn't one here.
+pub fn Logbook.joined(self, other: Logbook) -> Logbook {
+  // No card is altered or made up, and no station that's in either loses its card.
+  claim every i, card in @cards { result.cards.get(i) == card }
+  claim every card in result.cards { @cards.has(card) or other.cards.has(card) }
+  claim every card in other.cards {
+    any kept in result.cards { kept.call_sign == card.call_sign }
+  }
+
+  var cards = @cards
+  for card in other.cards {
+    if not cards.any(kept => kept.call_sign == card.call_sign) { cards.push(card) }
+  }
+
+  Logbook { cards }
+}
+
 // The listener says that the station they `heard` is the one they `named`.
 pub data Report { heard: StationId, named: StationId, heard_at: Tick }
 

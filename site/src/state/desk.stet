@@ -10,7 +10,12 @@ import ../world/ticks { Tick }
 import ./radio
 
 live saved = storage.slot("night-dial.logbook", Logbook())
-pub live log = @saved.value
+
+// A browser that's killed can lose its last minute of saves, but not in this area. The cards stay
+// in the other too, since that's where earlier releases keep them and look for them.
+live spare = storage.slot("night-dial.spare-logbook", Logbook(), area: :unsent, shows_notice: false)
+
+pub live log = @saved.value.joined(@spare.value)
 pub live card_count = station_ids.count(id => @log.has(id))
 pub var card_in_hand: StationId? = none
 
@@ -46,6 +51,8 @@ pub fn identify(heard: StationId, named: StationId) {
 
   // The card may have come to another tab, while this one was frozen.
   if named == heard and @log.has(heard) {
+    earned = @log
+    @spare.change(it => it = earned.joined(it))
     @mistake = none
     pick_up_card(heard)
   } else {
