@@ -14,6 +14,16 @@ test "the card gives the time that the tune was heard, however late it's named" 
   expect tab.texts(css(".tally")) == ["1 of 20 stations pinned on your globe"]
 }
 
+test "a whole tune can be named at a later visit, and its card says when it was heard" {
+  set_time_limit(120s)
+  hear_first_tune().close()
+  wait(20m)
+  tab = open_tab("/")
+  expect tab.texts(css(".notepad h2")) == ["Whose tune was that?"]
+  tab.click("It's Radio Karafuu")
+  expect tab.texts(css("dialog dd")) == ["6,165 kHz", "21:21", "7,363 km"]
+}
+
 test "a card goes into the album, and can be taken out again" {
   tab = hear_first_tune()
   tab.click("Cards, 0 of 20")
