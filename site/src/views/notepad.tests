@@ -13,6 +13,13 @@ fn play(tab: BrowserTab, name: Str) {
 
 fn notes_shown(tab: BrowserTab) -> Int { tab.count(css(".notepad > .staff rect")) }
 
+fn notes_after_reload(tab: BrowserTab) -> Int {
+  before = (heading(tab), tab.attribute(css(".notepad > .staff"), "aria-label"))
+  tab.reload()
+  expect (heading(tab), tab.attribute(css(".notepad > .staff"), "aria-label")) == before
+  notes_shown(tab)
+}
+
 test "the tune comes when the notepad says it will, and is taken down note by note" {
   set_time_limit(120s)
   tab = open_tab("/")
@@ -38,6 +45,24 @@ test "a station that's rightly named is known from then on, in other tabs too" {
   expect tab.texts(css(".notepad p"))
     == ["Zanzibar · 7,363 km", "Marimba dance band. On the air 17:00–04:00."]
   expect tab.texts(css(".tag")) == ["?", "?", "?", "KRF", "?"]
+}
+
+test "a reload changes nothing on the notepad, at any stage of earning a card" {
+  set_time_limit(120s)
+  tab = open_tab("/")
+  tab.set_frame_rate(1)
+  put_clock_forward(tab, 290)  // The call is ten ticks away.
+  tab.reload()
+  tab.click("Switch on and listen")
+  wait(1240ms)
+  expect notes_after_reload(tab) == 3
+  tab.click("Switch on and listen")
+  wait(5s)
+  expect notes_after_reload(tab) == 10
+
+  // Nor does it give a second guess.
+  tab.click("It's The Monsoon Service")
+  expect notes_after_reload(tab) == 0
 }
 
 test "a wrong name means hearing the tune again" {
