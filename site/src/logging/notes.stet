@@ -1,22 +1,37 @@
 // The notes of signature tunes that the listener has taken down. A tune that's cut short can be
 // finished at a later call.
+import json { Json }
 import ../broadcast/air { Air }
 import ../broadcast/calls
 import ../receiver/hearing
 import ../receiver/tuning { Hz }
 import ../world/reception { readable }
 import ../world/stations { StationId, stations }
+import ../world/ticks { Tick }
 import ../world/tune { Note }
 
-pub type Notes { heard: Set<(StationId, Int)> }
+// One note that was taken down. Like a card, it's saved with its station's call sign.
+pub data Mark { call_sign: Text, position: Int, heard_at: Tick }
+pub Mark is Json
+
+// The oldest comes first.
+pub type Notes { marks: List<Mark> }
+pub Notes is Json
 
 pub fn Notes.new() -> Notes {
-  claim result.heard.is_empty()
+  claim result.marks.is_empty()
 
-  Notes { heard: Set() }
+  Notes { marks: [] }
 }
 
-pub fn Notes.has(self, id: StationId, position: Int) -> Bool { @heard.has((id, position)) }
+pub fn Notes.has(self, id: StationId, position: Int) -> Bool {
+  @marks.any(mark => mark.call_sign == stations[id].call_sign and mark.position == position)
+}
+
+// When the latest of a tune's notes was taken down.
+pub fn Notes.last_heard_at(self, id: StationId) -> Tick? {
+  @marks.last_where(mark => mark.call_sign == stations[id].call_sign)?.heard_at
+}
 
 pub fn Notes.taken_from(self, id: StationId) -> List<Note> {
   var taken = List<Note>()
@@ -37,14 +52,25 @@ pub fn Notes.is_whole(self, id: StationId) -> Bool {
   true
 }
 
+proof fn call_signs_differ() {
+  claim every a: StationId {
+    every b: StationId { a == b or stations[a].call_sign != stations[b].call_sign }
+  }
+}
+
 pub fn Notes.listen(edit self, air: Air, needle: Hz) {
   // A note is taken down only while it's being played, by a readable station under the needle.
-  claim every (id, position) in @heard {
-    (old self).has(id, position)
-      or (air.strengths[id] >= readable
-        and -250 <= stations[id].hz() - needle <= 250
-        and calls.note_at(stations[id], air.tick) == position)
+  claim every id: StationId {
+    every position: Int {
+      not @has(id, position)
+        or (old self).has(id, position)
+        or (air.strengths[id] >= readable
+          and -250 <= stations[id].hz() - needle <= 250
+          and calls.note_at(stations[id], air.tick) == position)
+    }
   }
+
+  claim every mark in @marks { (old @marks).has(mark) or mark.heard_at == air.tick }
 
   // Such a note is always taken down, and none is ever lost by listening.
   claim every id: StationId {
@@ -55,17 +81,24 @@ pub fn Notes.listen(edit self, air: Air, needle: Hz) {
     }
   }
 
-  claim every (id, position) in old @heard { @has(id, position) }
+  claim every i, mark in old @marks { @marks.get(i) == mark }
 
+  proof call_signs_differ()
   id = hearing.locked_station(air, needle) else return
   position = calls.note_at(stations[id], air.tick) else return
-  if air.strengths[id] >= readable { @heard.add((id, position)) }
+  if air.strengths[id] >= readable and not @has(id, position) {
+    @marks.push(Mark { call_sign: stations[id].call_sign, position, heard_at: air.tick })
+  }
 }
 
 pub fn Notes.tear_up(edit self, id: StationId) {
   // This loses all of one tune, and nothing else.
-  claim every (other, position) in @heard { other != id and (old self).has(other, position) }
-  claim every (other, position) in old @heard { other == id or @has(other, position) }
+  claim every other: StationId {
+    every position: Int {
+      @has(other, position) == (other != id and (old self).has(other, position))
+    }
+  }
 
-  @heard.retain(it => it.0 != id)
+  proof call_signs_differ()
+  @marks.retain(mark => mark.call_sign != stations[id].call_sign)
 }

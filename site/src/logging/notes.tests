@@ -23,7 +23,7 @@ test "nothing is taken down off frequency, in daylight, off the air or from a me
   notes.listen_from(at(17, 0), at(17, 4))
   notes.listen_from(at(24, 0), at(24, 4), needle: 6_150_000)
   expect 0 < stations[karafuu].strength(at(17, 2)) < readable
-  expect notes.heard.is_empty()
+  expect notes.marks.is_empty()
 }
 
 test "tearing up one tune leaves the others" {

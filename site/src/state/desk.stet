@@ -6,7 +6,6 @@ import ../logging/notes { Notes }
 import ../receiver/hearing
 import ../receiver/tuning { Hz }
 import ../world/stations { StationId, station_ids }
-import ../world/ticks { Tick }
 import ./radio
 
 live saved = storage.slot("night-dial.logbook", Logbook())
@@ -19,8 +18,8 @@ pub live log = @saved.value.joined(@spare.value)
 pub live card_count = station_ids.count(id => @log.has(id))
 pub var card_in_hand: StationId? = none
 
-pub var pad = Notes()
-var finished_at = Map<StationId, Tick>()
+live saved_pad = storage.slot("night-dial.notes", Notes(), area: :unsent, shows_notice: false)
+pub live pad = @saved_pad.value
 var last_heard: StationId? = none
 
 // The last report, if it was wrong, and where the needle was when it was sent.
@@ -37,15 +36,20 @@ pub fn listen(now: Air, needle: Hz) {
   id = hearing.locked_station(now, needle) else return
   @last_heard = id
   if @pad.is_whole(id) { return }
-  @pad.listen(now, needle)
-  if not @pad.is_whole(id) { return }
-  @finished_at[id] = now.tick
-  if @mistake?.report.heard == id { @mistake = none }
+
+  // Most ticks bring no new note, and needn't be saved.
+  var after = copy @pad
+  after.listen(now, needle)
+  if after == @pad { return }
+  @saved_pad.change(it => it.listen(now, needle))
+  if @pad.is_whole(id) and @mistake?.report.heard == id { @mistake = none }
 }
 
 // A wrong name costs the notes, so that guessing is slower than listening.
 pub fn identify(heard: StationId, named: StationId) {
-  report = Report { heard, named, heard_at: @finished_at.get(heard) else return }
+  // Another tab may have torn the tune up since it was drawn.
+  heard_at = @pad.last_heard_at(heard) else return
+  report = Report { heard, named, heard_at }
   taken_down = @pad
   _ = @saved.change(it => it.send(report, taken_down))
 
@@ -57,7 +61,7 @@ pub fn identify(heard: StationId, named: StationId) {
     pick_up_card(heard)
   } else {
     @mistake = Mistake { report, needle: radio.dial.hz }
-    @pad.tear_up(heard)
+    @saved_pad.change(it => it.tear_up(heard))
   }
 }
 

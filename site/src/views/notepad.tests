@@ -65,6 +65,15 @@ test "a reload changes nothing on the notepad, at any stage of earning a card" {
   expect notes_after_reload(tab) == 0
 }
 
+test "notes that this release saved are read back by call sign, and strange ones are ignored" {
+  tab = open_tab("/")
+  marks = [
+    ("KRF", 1), ("KRF", 3), ("KRF", 3), ("KRF", 10), ("KRF", -1), ("MRM", 0), ("???", 2),
+  ].map(((sign, at)) => "\{\"call_sign\":\"{sign}\",\"position\":{at},\"heard_at\":5}")
+  tab.store(:unsent, "night-dial.notes", "\{\"marks\":[{marks.join(",")}]}")
+  expect notes_after_reload(tab) == 2
+}
+
 test "a wrong name means hearing the tune again" {
   set_time_limit(120s)
   tab = hear_first_tune()
