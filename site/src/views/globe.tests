@@ -49,3 +49,16 @@ test "the globe can be dragged round to its far side, and stays there" {
   wait(2s)
   expect tab.count(css(".home")) == 0
 }
+
+test "the arrows turn the globe to a pin on its far side, and leave the dial alone" {
+  set_time_limit(120s)
+  tab = open_tab("/")
+  tab.set_frame_rate(5)
+  tab.store(:local, "night-dial.logbook", `{"cards":[{"call_sign":"FRG","heard_at":5}]}`)
+  wait(2s)
+  expect tab.count(css(".pin")) == 0
+  tab.focus(css(".globe"))
+  for _ in 0..12 { tab.press("left") }
+  expect tab.texts(css(".pin text")) == ["FRG"]
+  expect tab.texts(css(".frequency b")) == ["6,165.0"]
+}
