@@ -1,4 +1,5 @@
 import test_tabs { BrowserTab, css, open_tab, wait }
+import ../world/stations { stations }
 import ./helpers { hear_first_tune }
 
 with test_tabs
@@ -61,4 +62,25 @@ test "the arrows turn the globe to a pin on its far side, and leave the dial alo
   for _ in 0..12 { tab.press("left") }
   expect tab.texts(css(".pin text")) == ["FRG"]
   expect tab.texts(css(".frequency b")) == ["6,165.0"]
+}
+
+test "the keyboard alone can reach the globe, and turn it to every pin and to both poles" {
+  set_time_limit(240s)
+  tab = open_tab("/")
+  tab.set_frame_rate(1)
+  cards = stations.map(station => "\{\"call_sign\":\"{station.call_sign}\",\"heard_at\":5}")
+  tab.store(:local, "night-dial.logbook", "\{\"cards\":[{cards.join(",")}]}")
+  tab.press_in("Power", "tab")
+  expect tab.is_focused(css(".globe"))
+
+  // Between them, the views from the two poles show the whole world.
+  var seen = Set<Text>()
+  for (key, shows_home) in [("up", true), ("down", false)] {
+    for _ in 0..15 { tab.press(key) }
+    wait(1s)
+    expect tab.count(css(".home")) == if shows_home { 1 } else { 0 }
+    for call_sign in tab.texts(css(".pin text")) { seen.add(call_sign) }
+  }
+
+  expect stations.all(station => seen.has(station.call_sign) or station.km() <= 1000)
 }
