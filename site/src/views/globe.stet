@@ -1,10 +1,11 @@
 // The globe, which shows the darkness, the paths that are open, and a pin for each card.
 import browser
-import extra/gestures
+import extra/gestures { Motion }
 import ../globe/land
 import ../globe/viewpoint { Camera, Viewpoint }
 import ../receiver/seeking
 import ../state/desk
+import ../state/keys
 import ../state/night
 import ../world/earth
 import ../world/stations { StationId, station_ids, stations }
@@ -13,9 +14,13 @@ import ./globe_painting
 
 const degrees_per_pixel = 0.4
 
+// An arrow turns the globe as far as a drag across a tenth of this many pixels.
+const key_frame = 300.0
+
 pub view Globe() {
   var seen_from = Viewpoint { north: 30.0, east: -30.0 }
   var pointers = gestures.Pointers.new()
+  var is_turning_by_itself = false
   live camera = @seen_from.camera()
   live minute = ticks.start_of_minute(night.now)
   live pinned = station_ids.filter(id => desk.log.has(id))
@@ -25,7 +30,8 @@ pub view Globe() {
 
     id = desk.subject else return
     goal = Viewpoint.over_path_to(stations[id].position)
-    while @seen_from != goal and @pointers.count() == 0 {
+    @is_turning_by_itself = true
+    while @is_turning_by_itself and @seen_from != goal and @pointers.count() == 0 {
       @seen_from = @seen_from.toward(goal)
       await sleep(20ms)
     }
@@ -42,17 +48,26 @@ pub view Globe() {
     }
   }
 
-  fn drag(event: PointerEvent) {
-    motion = @pointers.move(event) else return
+  fn turn(motion: Motion) {
+    @is_turning_by_itself = false
     @seen_from = @seen_from.turned(motion.dy * degrees_per_pixel, -motion.dx * degrees_per_pixel)
+  }
+
+  fn press(event: KeyEvent) {
+    motion = gestures.key(event, key_frame, key_frame) else return
+    event.prevent_default()
+    keys.keep_arrows(event)
+    turn(motion)
   }
 
   <div
     class="globe"
     role="img"
     aria-label="A globe with {@pinned.size.with_noun("pin", "pins")}"
+    tabindex="0"
+    on.keydown={press(event)}
     on.pointerdown={if event.button == 0 { @pointers.press(event) }}
-    on.pointermove={drag(event)}
+    on.pointermove={if @pointers.move(event) is some(motion) { turn(motion) }}
     on.pointerup={@pointers.lift(event)}
     on.pointercancel={@pointers.cancel(event)}
   >

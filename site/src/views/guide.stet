@@ -26,6 +26,7 @@ pub view Guide() {
     <section class="stack">
       <h2>"Keys"</h2>
       <shortcuts.Sheet commands={keys.commands}/>
+      <p>"While the globe has the focus, the arrows turn it instead."</p>
     </section>
   </div>
 }
