@@ -33,3 +33,16 @@ test "tearing up one tune leaves the others" {
   notes.tear_up(karafuu)
   expect notes.taken_from(karafuu).is_empty() and notes.is_whole(0)
 }
+
+// This is what the limit for "too faint" is for, wherever it's set.
+test "a station that's strong enough to take down has notes that can be heard, even in a fade" {
+  station = stations[each(0..stations.size)]
+  for call in 0..10 * ticks.per_day by calls.interval {
+    for note in station.signature.notes {
+      tick = call + note.start * calls.beat_ticks + 1
+      if not (readable <= station.strength(tick) < readable + 20) { continue }
+      pitch = note.hz().round().to_int_clamped()
+      expect hearing.tones(Air.at(tick), Hz(station.hz())).any(tone => tone.pitch == pitch)
+    }
+  }
+}

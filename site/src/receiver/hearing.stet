@@ -23,6 +23,16 @@ pub fn tones(air: Air, needle: Hz) -> List<Tone> {
     air.lines.has(tone.line) and needle - reach_hz < tone.line.hz < needle + reach_hz
   }
 
+  // Nothing near the needle goes unheard, unless it's too low to hear once the set has locked on.
+  claim every line in air.lines {
+    if 290 <= (line.hz - needle).abs() < 4000 {
+      any tone in result { tone.line == line }
+    }
+  }
+
+  // A tone's pitch is as far from the needle as it's drawn, give or take the lock.
+  claim every tone in result { -250 <= tone.pitch - (tone.line.hz - needle).abs() <= 250 }
+
   center = locked_station(air, needle).map(id => stations[id].hz()) else needle
   var heard = List<Tone>()
   for line in air.lines {

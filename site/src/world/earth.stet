@@ -34,6 +34,12 @@ pub fn sun_at(tick: Tick) -> Point {
 }
 
 pub fn light_at(place: Point, sun: Point) -> Percent {
+  // Wherever the sun is on the horizon or above it, the light is at least that of sunset.
+  claim if place.dot(sun) >= 0.0 { result >= 50 }
+
+  // It's fully dark once the sun is seven and a half degrees below.
+  claim if -1.0 <= place.dot(sun) <= -0.13 { result == 0 }
+
   (50.0 + 50.0 * place.dot(sun) / twilight).to_int_clamped(0, 100)
 }
 

@@ -24,7 +24,7 @@ pub type Km = Int where 0 <= it <= 20_016
 pub fn strength(khz: Khz, km: Km, lights: [Percent]) -> Percent {
   // A far station is never heard while the sun is up anywhere on its path.
   claim if km >= 4000 and result > 0 {
-    every light in lights { light < sunset }
+    every light in lights { light < 50 }
   }
 
   // It's never lost in full darkness, either.

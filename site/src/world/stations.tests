@@ -48,6 +48,13 @@ test "Zanzibar opens in daylight, comes through after dark, and fades at its own
   expect named("Radio Karafuu").outlook(at(27, 30)) == :daylight
 }
 
+test "a station is coming through from the tick that its strength reaches 12" {
+  karafuu = named("Radio Karafuu")
+  dusk = List.filled_by(15 * ticks.per_minute, tick => at(17, 0) + tick)
+  first_clear = dusk.first_where(tick => karafuu.outlook(tick) == :clear) else panic("night falls")
+  expect karafuu.strength(first_clear - 1) < 12 <= karafuu.strength(first_clear) < 14
+}
+
 test "Lisbon is heard by day, and skips overhead at night" {
   expect named("Radio Andorinha").outlook(at(12, 0)) == :clear
   expect named("Radio Andorinha").outlook(at(21, 0)) == :skipping
