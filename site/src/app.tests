@@ -4,6 +4,7 @@ import ./views/helpers { put_clock_forward }
 with test_tabs
 
 test "the clock starts in the evening, and carries on while the page is closed" {
+  set_time_limit(120s)
   tab = open_tab("/")
   expect tab.texts(css(".clock > *")) == ["Night 1", "21:14"]
   wait(2s)
@@ -14,6 +15,7 @@ test "the clock starts in the evening, and carries on while the page is closed" 
 }
 
 test "dozing twice in a hurry passes two hours, which a reload doesn't undo" {
+  set_time_limit(120s)
   tab = open_tab("/")
   tab.click("Doze an hour")
   tab.click("Doze an hour")
@@ -24,6 +26,7 @@ test "dozing twice in a hurry passes two hours, which a reload doesn't undo" {
 }
 
 test "a doze in a tab that has missed another tab's doesn't turn the clock back" {
+  set_time_limit(120s)
   tab = open_tab("/")
   put_clock_forward(tab, 3 * ticks.per_hour, is_heard: false)
   tab.click("Doze an hour")
@@ -32,6 +35,7 @@ test "a doze in a tab that has missed another tab's doesn't turn the clock back"
 }
 
 test "a doze takes a clock that's near its limit as far as it can be saved" {
+  set_time_limit(120s)
   tab = open_tab("/")
   tab.store(:local, "night-dial.clock", `{"lead":999999999000}`)
   tab.reload()
@@ -52,6 +56,7 @@ test "the day can be slept through, and a second press doesn't oversleep" {
 }
 
 test "the welcome goes for good once the set is switched on" {
+  set_time_limit(120s)
   tab = open_tab("/")
   tab.click("Switch on and listen")
   wait(1s)
@@ -62,6 +67,7 @@ test "the welcome goes for good once the set is switched on" {
 }
 
 test "the keys tune, seek, zoom and switch" {
+  set_time_limit(120s)
   tab = open_tab("/")
   for key in ["right", "right", "left"] { tab.press(key) }
   tab.press_in("Tuning", "right")

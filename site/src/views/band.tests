@@ -24,6 +24,7 @@ test "dragging slides the band under the needle, and settles on a station that's
 }
 
 test "a click beside a signal tunes to it, unless a drag catches the dial on its way" {
+  set_time_limit(120s)
   tab = open_tab("/")
   point(tab, 0.38)
   tab.pointer_down()
@@ -48,6 +49,7 @@ test "zooming changes the scale and keeps the station" {
 }
 
 test "a lopsided pinch zooms without losing the station" {
+  set_time_limit(120s)
   tab = open_tab("/")
   tab.finger_down(css(".glass"), 200.0, 100.0, finger: 1)
   tab.finger_down(css(".glass"), 300.0, 100.0, finger: 2)

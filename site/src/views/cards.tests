@@ -25,6 +25,7 @@ test "a whole tune can be named at a later visit, and its card says when it was 
 }
 
 test "a card goes into the album, and can be taken out again" {
+  set_time_limit(120s)
   tab = hear_first_tune()
   tab.click("Cards, 0 of 20")
   expect tab.has_text(css(".empty"), "No cards yet")

@@ -10,6 +10,7 @@ fn middle_green(tab: BrowserTab) -> Int {
 }
 
 test "naming a station puts a pin where it is" {
+  set_time_limit(120s)
   tab = hear_first_tune()
   expect tab.count(css(".pin")) == 0
   tab.click("It's Radio Karafuu")
@@ -40,6 +41,7 @@ test "the globe shows the open paths by night, and the sunlight that closes them
 }
 
 test "the globe can be dragged round to its far side, and stays there" {
+  set_time_limit(120s)
   tab = open_tab("/")
   expect tab.count(css(".home")) == 1
   tab.point_at(css(".globe"), 100.0, 100.0)

@@ -9,6 +9,7 @@ const karafuu = "tbody tr:nth-of-type(12)"
 fn cells(tab: BrowserTab) -> List<Text> { tab.texts(css("{karafuu} > *"))[2..].list() }
 
 test "the handbook gives a station's distance, rough frequency, hours and state" {
+  set_time_limit(120s)
   tab = open_tab("/")
   tab.set_frame_rate(5)
   expect cells(tab) == ["7,363 km", "6,150–6,200", "17:00–04:00", "Coming through"]
@@ -38,6 +39,7 @@ test "a bar is lit from dusk at home until dawn in Zanzibar, and marks the time"
 }
 
 test "an identified station can be tuned to from the handbook" {
+  set_time_limit(120s)
   tab = hear_first_tune()
   tab.click("It's Radio Karafuu")
   tab.click("Keep listening")

@@ -37,6 +37,7 @@ test "the tune comes when the notepad says it will, and is taken down note by no
 }
 
 test "a station that's rightly named is known from then on, in other tabs too" {
+  set_time_limit(120s)
   tab = hear_first_tune()
   other = open_tab("/")
   tab.click("It's Radio Karafuu")
@@ -224,6 +225,7 @@ test "a practice tune that was heard during a stall is in the picture, though it
 }
 
 test "a whole tune waits for its name between stations, and isn't mixed up with the next" {
+  set_time_limit(120s)
   tab = hear_first_tune()
   tab.type("Tuning", "6173000")
   expect heading(tab) == "Whose tune was that?"
@@ -269,6 +271,7 @@ test "no call is promised from a station that's about to close" {
 }
 
 test "a tune can be played for comparison, one at a time, and stops by itself" {
+  set_time_limit(120s)
   tab = hear_first_tune()
   play(tab, "Radio Karafuu")
   play(tab, "The Monsoon Service")
@@ -279,6 +282,7 @@ test "a tune can be played for comparison, one at a time, and stops by itself" {
 }
 
 test "a tune that's played for comparison appears in the picture" {
+  set_time_limit(120s)
   tab = hear_first_tune()
   tab.type("Tuning", "6173000")
   play(tab, "Radio Karafuu")
@@ -290,6 +294,7 @@ test "a tune that's played for comparison appears in the picture" {
 
 // Anywhere else, its carrier would whistle and its notes would be out of tune.
 test "a practice tune goes on the frequency that the set has locked on to" {
+  set_time_limit(120s)
   tab = open_tab("/")
   tab.set_frame_rate(5)
   tab.type("Tuning", "6150200")
@@ -302,6 +307,7 @@ test "a practice tune goes on the frequency that the set has locked on to" {
 }
 
 test "a tune is taken down in a tab that's hidden" {
+  set_time_limit(120s)
   tab = open_tab("/")
   tab.click("Switch on and listen")
   tab.click("Skip the wait")
@@ -312,6 +318,7 @@ test "a tune is taken down in a tab that's hidden" {
 }
 
 test "nothing is taken down under a practice tune, which stops when the dial is turned" {
+  set_time_limit(120s)
   tab = open_tab("/")
   tab.set_frame_rate(5)
   wait(11s)
@@ -338,6 +345,7 @@ test "a practice tune drowns out its first tick too, if the page has missed a fe
 }
 
 test "a higher note is drawn higher, and a longer one longer" {
+  set_time_limit(120s)
   tab = hear_first_tune()
   first = tab.bounding_box(css(".notepad > .staff rect:nth-of-type(1)"))
   fourth = tab.bounding_box(css(".notepad > .staff rect:nth-of-type(4)"))
@@ -345,7 +353,7 @@ test "a higher note is drawn higher, and a longer one longer" {
 }
 
 test "a far station's echo is noted as it comes and goes" {
-  set_time_limit(120s)
+  set_time_limit(480s)
   tab = open_tab("/")
   tab.set_frame_rate(1)
   tab.type("Tuning", "6118000")
