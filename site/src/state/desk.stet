@@ -37,7 +37,8 @@ pub fn listen(now: Air, needle: Hz) {
   @last_heard = id
   if @pad.is_whole(id) { return }
 
-  // Most ticks bring no new note, and needn't be saved.
+  // Most ticks bring no new note, and needn't be saved. If another tab's save overwrites this one,
+  // the note is new again at the next tick.
   var after = copy @pad
   after.listen(now, needle)
   if after == @pad { return }
