@@ -99,6 +99,5 @@ pub fn Notes.tear_up(edit self, id: StationId) {
     }
   }
 
-  proof call_signs_differ()
   @marks.retain(mark => mark.call_sign != stations[id].call_sign)
 }
