@@ -22,8 +22,8 @@ needs https or localhost.
 
 ## Questions for the owner
 
-- **Is 4,000 km the right line for "far"?** Timbuktu, at 3,790 km, only weakens as the sun rises, where
-  a far station would be cut off. The other way is a lower line, or none, with daylight's losses alone.
+- **Is 4,000 km the right line for "far"?** The spec gives none. Svalbard, at 3,112 km, comes through
+  at noon, and so could a new station at 3,999 km near the top of the band. A lower line would stop that.
 - **Should the band follow a device's clock that's set back?** It does now, so it repeats itself, 30
   hours for each real one, and so does a practice tune that was played in that time. The other way is to
   carry on from the latest time that was shown, which means saving that.
