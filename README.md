@@ -8,7 +8,7 @@ sound.
   whistle down until the set locks on. Scroll or pinch to zoom.
 - **Stay for a station's signature tune,** which comes every 40 seconds, and then say whose it is.
   That earns a card, which you can print, and a pin on the globe, which turns with a drag or the arrows.
-  A whole tune waits for its name whenever you're between stations, even if its own has closed.
+  A whole tune waits for its name whenever you're between stations, even if its station has closed.
 - **Use the handbook** to see when the others come through. An hour on the band takes two minutes,
   and you can doze to hurry it. Your cards, your notes and the clock are kept in your browser,
   and are shared by its tabs.
