@@ -20,17 +20,44 @@ needs https or localhost.
     stet prove --thorough
     stet test --thorough --scripts    # needs Node 22.15 or later, and Chromium
 
-## Questions for the owner
+## How it behaves
 
-- **Is 4,000 km the right line for "far"?** The spec gives none. Svalbard, at 3,112 km, comes through
-  at noon, and so could a new station at 3,999 km near the top of the band. A lower line would stop that.
-- **Should the band follow a device's clock that's set back?** It does now, so it repeats itself, 30
-  hours for each real one, and so does a practice tune that was played in that time. The other way is to
-  carry on from the latest time that was shown, which means saving that.
-- **Should a fast whistle be drawn as an unbroken line?** The sounder glides through every pitch, but has
-  one mark a row, 300 Hz from the last, so it's dotted when zoomed in. The marks could be joined up.
-- **Should the listener be told when a save can't be read?** The page now starts it afresh without a
-  word. Cards come back from the spare logbook, unless none has been earned since that was introduced.
+**The year.**
+- Night 1 is the evening of 21 October, in old saves too, and every year has 365 days. The date changes
+  at midnight, and the night's number at noon. Winter is December to February, and so on by threes.
+- The sun stands 23.44° × cos(360° × d / 365) south of the equator, d days after the midnight that begins
+  21 December, and its noon is at 12:00. The clock says "Daylight" exactly while it's up at home.
+- "Sleep until dusk" goes to the first whole minute after sunset, and "Sleep a month" dozes 30 days.
+
+**Planning.**
+- A call is *clear* if its station can be made out from the start of its first note to the end of its
+  last. The handbook gives each station's next clear call that hasn't begun, and its bars show the
+  current noon to noon. During a doze, both are for the time that you'll wake.
+- "Wake me" dozes to five band minutes before that call, unless it's nearer, and brings the set into
+  view. It tunes the set only if you have the station's card, and never switches it on.
+- The clock runs on during a doze, which is over in about three seconds at most, however long it is.
+
+**Stamps.**
+- A card has a place for each season's stamp. A new card comes with the one for the time that's printed
+  on it, and a card from before there were stamps has autumn's.
+- Once you have a card, hearing every note of its tune within one call adds that season's stamp. A note
+  counts just as it does for the notepad, in any tab. A stamp changes nothing else on the card, and no
+  stamp or card is ever lost. Every station can give all four.
+- While the tuned station owes this season's stamp, "Skip the wait" goes to its next clear call. The
+  notepad gives that call's date if it isn't the very next, and warns if it's in another season. A new
+  stamp is announced until the next call.
+
+**The picture and the globe.**
+- The needle stays in the middle of the picture until you zoom nearly all the way out. With "Show all",
+  the band fills the picture and stays still, so a drag moves the needle.
+- A label on the globe moves round its pin to keep clear of the others, and is left out if there's no room.
+
+**Settled by the owner.**
+- A station is far if it's 4,000 km away or more. So Svalbard, at 3,112 km, can come through at noon.
+- The band follows the device's clock. If that's set back, the band repeats itself.
+- A fast whistle has one mark a row, so it may be dotted.
+- A save that can't be read starts afresh without a word. Cards come back from the spare logbook, unless
+  none has been earned since that was introduced.
 
 ## The rules that it keeps
 
