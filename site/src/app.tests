@@ -1,5 +1,5 @@
 import test_tabs { css, open_tab, wait }
-import ./views/helpers { put_clock_forward }
+import ./views/helpers { clock, on_night, open_at, put_clock_forward, reopen_at }
 
 with test_tabs
 
@@ -23,6 +23,26 @@ test "dozing twice in a hurry passes two hours, which a reload doesn't undo" {
   expect tab.texts(css(".clock b")) == ["23:15"]
   tab.reload()
   expect tab.texts(css(".clock b")) == ["23:15"]
+}
+
+test "the clock gives the date and the season, which a month's sleep moves on by 30 days" {
+  set_time_limit(120s)
+  tab = open_tab("/")
+  tab.set_frame_rate(5)
+  expect clock(tab) == ["21 October, autumn", "Night 1", "21:14"]
+  tab.double_click("Sleep a month")
+  wait(6s)
+  expect clock(tab) == ["20 December, winter", "Night 61", "21:17"]
+  reopen_at(tab, on_night(366, 21, 14))
+  expect clock(tab) == ["21 October, autumn", "Night 366", "21:14"]
+}
+
+test "the date and the season change at midnight, and the night's number doesn't" {
+  set_time_limit(120s)
+  tab = open_at(on_night(131, 23, 59))
+  expect clock(tab) == ["28 February, winter", "Night 131", "23:59"]
+  wait(2s)
+  expect clock(tab) == ["1 March, spring", "Night 131", "00:00"]
 }
 
 test "a doze in a tab that has missed another tab's doesn't turn the clock back" {

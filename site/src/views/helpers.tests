@@ -1,6 +1,7 @@
 import json
-import test_tabs { BrowserTab, open_tab, wait }
+import test_tabs { BrowserTab, css, open_tab, wait }
 import ../world/pace { Setting }
+import ../world/ticks { Tick }
 
 // Opens the page, which is tuned to Radio Karafuu, and listens through its call at 21:20.
 pub fn hear_first_tune() -> BrowserTab {
@@ -19,3 +20,24 @@ pub fn put_clock_forward(tab: BrowserTab, tick_count: Int, is_heard: Bool = true
   later = Setting { lead: setting.lead + tick_count }
   tab.store(:local, "night-dial.clock", json.encode(later), is_heard: is_heard)
 }
+
+// A time in a night, which runs from noon to noon.
+pub fn on_night(number: Int, hour: Int, minute: Int) -> Tick {
+  (if hour < 12 { number } else { number - 1 }) * ticks.per_day + ticks.at(hour, minute)
+}
+
+pub fn reopen_at(tab: BrowserTab, tick: Tick) {
+  setting = Setting { lead: tick - Clock.now().ms().floor_div(ticks.tick_ms) }
+  tab.store(:local, "night-dial.clock", json.encode(setting), is_heard: false)
+  tab.reload()
+}
+
+pub fn open_at(tick: Tick) -> BrowserTab {
+  tab = open_tab("/")
+  tab.set_frame_rate(5)
+  reopen_at(tab, tick)
+  tab
+}
+
+// The date and the season, the night, and the time.
+pub fn clock(tab: BrowserTab) -> List<Text> { tab.texts(css(".date, .clock > *")) }

@@ -1,6 +1,7 @@
 // The title, the clock, and the ways to pass the time.
 import icons { Icon }
 import ../state/night
+import ../world/calendar
 import ../world/ticks
 
 const dawn = 7
@@ -11,19 +12,28 @@ pub view Masthead() {
 
   <header class="masthead">
     <h1>"Along the Night Dial"</h1>
-    <p class="clock">
-      <small>
-        if @is_day { "Daylight" } else { "Night {ticks.night_of(night.now)}" }
-      </small>
-      <b>{ticks.clock_text(night.now)}</b>
-    </p>
-    <button on.click={night.skip_to(night.due() + ticks.per_hour)}>
-      <Icon name={icons.moon}/>"Doze an hour"
-    </button>
+    <div class="when">
+      <p class="date">"{calendar.date_text(night.now)}, {calendar.season_of(night.now).name}"</p>
+      <p class="clock">
+        <small>
+          if @is_day { "Daylight" } else { "Night {ticks.night_of(night.now)}" }
+        </small>
+        <b>{ticks.clock_text(night.now)}</b>
+      </p>
+    </div>
+    // This comes and goes during a long doze, so it's placed where it can't move the other two.
     if @is_day {
-      <button on.click={night.skip_to(ticks.same_day_at(night.now, dusk))}>
+      <button class="dusk" on.click={night.skip_to(ticks.same_day_at(night.now, dusk))}>
         <Icon name={icons.sunset}/>"Sleep until dusk"
       </button>
     }
+    <div class="dozes">
+      <button on.click={night.skip_to(night.due() + ticks.per_hour)}>
+        <Icon name={icons.moon}/>"Doze an hour"
+      </button>
+      <button on.click={night.skip_to(night.due() + 30 * ticks.per_day)}>
+        <Icon name={icons.calendar_days}/>"Sleep a month"
+      </button>
+    </div>
   </header>
 }
