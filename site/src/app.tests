@@ -72,7 +72,21 @@ test "the day can be slept through, and a second press doesn't oversleep" {
   expect tab.texts(css(".clock > *")) == ["Daylight", "07:16"]
   tab.double_click("Sleep until dusk")
   wait(4s)
-  expect tab.texts(css(".clock > *")) == ["Night 2", "17:02"]
+  expect tab.texts(css(".clock > *")) == ["Night 2", "17:01"]  // The sun set just after 16:58.
+}
+
+test "daylight and dusk follow the sun through the year" {
+  set_time_limit(120s)
+  tab = open_at(on_night(62, 12, 0))
+  tab.click("Sleep until dusk")
+  tab.reload()
+  expect clock(tab) == ["21 December, winter", "Night 62", "15:52"]
+  reopen_at(tab, on_night(242, 19, 0))
+  expect clock(tab) == ["19 June, summer", "Daylight", "19:00"]
+  reopen_at(tab, on_night(242, 12, 0))
+  tab.click("Sleep until dusk")
+  tab.reload()
+  expect clock(tab) == ["19 June, summer", "Night 242", "20:09"]
 }
 
 test "the welcome goes for good once the set is switched on" {

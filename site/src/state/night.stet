@@ -15,6 +15,10 @@ pub var rows_made = 0
 pub var is_hurrying = false
 var was_far_behind = false
 
+// The tick that the clock is hurrying to, or else the present one. Plans are made from this, so
+// that they needn't be made again for each day that flies by.
+pub var goal = due()
+
 pub live latest = @history.last() else Frozen.of(Air { tick: 0 })
 pub live now = @latest.tick
 
@@ -34,13 +38,13 @@ pub fn skip_to(tick: Tick) {
 }
 
 pub fn next_ticks() -> List<Tick> {
-  goal = due()
-  is_far_behind = pace.is_far_behind(@now, goal)
+  @goal = due()
+  is_far_behind = pace.is_far_behind(@now, @goal)
 
   // A hurry ends with a run of ticks that all come at once, and nobody hears those either.
   @is_hurrying = is_far_behind or @was_far_behind
   @was_far_behind = is_far_behind
-  pace.next_ticks(@now, goal)
+  pace.next_ticks(@now, @goal)
 }
 
 pub fn record(take next: Air) {

@@ -1,6 +1,6 @@
 import test_tabs { BrowserTab, css, open_tab, wait }
 import ../world/stations { stations }
-import ./helpers { hear_first_tune }
+import ./helpers { hear_first_tune, on_night, open_at, put_clock_forward }
 
 with test_tabs
 
@@ -38,6 +38,17 @@ test "the globe shows the open paths by night, and the sunlight that closes them
   wait(4s)
   expect middle_green(tab) > 140
   expect tab.count(css(".route")) == 5 and tab.count(css(".route.tuned")) == 0
+}
+
+test "the globe's sun follows the season" {
+  set_time_limit(120s)
+  tab = open_at(on_night(62, 19, 0))
+  tab.type("Tuning", "6088000")  // The globe turns to the North Atlantic.
+  wait(2s)
+  expect middle_green(tab) < 100
+  put_clock_forward(tab, 180 * ticks.per_day)
+  wait(8s)
+  expect middle_green(tab) > 140
 }
 
 test "the globe can be dragged round to its far side, and stays there" {

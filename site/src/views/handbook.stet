@@ -76,7 +76,8 @@ fn tune_to(id: StationId) {
 }
 
 view DayBar(id: StationId) {
-  live spells = forecast.spells(stations[id])
+  live noon = forecast.last_noon(night.goal)
+  live spells = forecast.spells(stations[id], @noon)
 
   <svg viewBox="0 0 1440 10" preserveAspectRatio="none" aria-hidden="true">
     for spell in @spells key spell.from {

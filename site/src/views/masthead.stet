@@ -2,13 +2,11 @@
 import icons { Icon }
 import ../state/night
 import ../world/calendar
+import ../world/earth
 import ../world/ticks
 
-const dawn = 7
-const dusk = 17
-
 pub view Masthead() {
-  live is_day = dawn <= ticks.hour_of(night.now) < dusk
+  live is_day = earth.is_day_at_home(night.now)
 
   <header class="masthead">
     <h1>"Along the Night Dial"</h1>
@@ -23,7 +21,7 @@ pub view Masthead() {
     </div>
     // This comes and goes during a long doze, so it's placed where it can't move the other two.
     if @is_day {
-      <button class="dusk" on.click={night.skip_to(ticks.same_day_at(night.now, dusk))}>
+      <button class="dusk" on.click={night.skip_to(earth.dusk_after(night.now))}>
         <Icon name={icons.sunset}/>"Sleep until dusk"
       </button>
     }

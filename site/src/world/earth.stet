@@ -1,11 +1,13 @@
 // Places, the paths between them, and where the sun is shining.
 import vectors { Vec3, vec3 }
+import ./calendar
 import ./ticks { Tick }
 
 const radius_km = 6371.0
 
-// It's always late October on the band, so the sun stands this many degrees south of the equator.
-const sun_latitude = -12.0
+// At the midnight that begins 21 December, the sun stands this many degrees south of the equator.
+const solstice = 61 * ticks.per_day
+const tilt = 23.44
 
 // Twilight lasts while the sine of the sun's height is within this of zero, which is about 7°.
 const twilight = 0.12
@@ -30,7 +32,18 @@ pub const home = point(50.8, 0.0)
 
 // The point that has the sun straight overhead.
 pub fn sun_at(tick: Tick) -> Point {
-  point(sun_latitude, (0.5 - ticks.day_fraction(tick)) * 360.0)
+  year_fraction = F64(tick.floor_mod(calendar.year) - solstice) / F64(calendar.year)
+  south = tilt * (360.0 * year_fraction).to_radians().cos()
+  point(-south, (0.5 - ticks.day_fraction(tick)) * 360.0)
+}
+
+pub fn is_day_at_home(tick: Tick) -> Bool { home.dot(sun_at(tick)) >= 0.0 }
+
+// The first whole minute after this tick when the sun is down at home.
+pub fn dusk_after(tick: Tick) -> Tick {
+  var minute = ticks.start_of_minute(tick) + ticks.per_minute
+  while is_day_at_home(minute) { minute += ticks.per_minute }
+  minute
 }
 
 pub fn light_at(place: Point, sun: Point) -> Percent {

@@ -24,7 +24,7 @@ test "stations are in order, with room between them" {
   expect stations[id].khz - stations[id - 1].khz >= 12
 }
 
-test "every station can be made out for at least an hour and a half a day" {
+test "every station can be made out for at least an hour and a half on the first day" {
   station = stations[each(0..station_count)]
   minutes = List.filled_by(24 * 60, minute => at(0, minute))
   expect minutes.count(tick => station.outlook(tick) == :clear) >= 90
@@ -33,7 +33,8 @@ test "every station can be made out for at least an hour and a half a day" {
 // This walks the path in a different way from `earth.path_to`, and in much smaller steps.
 test "the sun is down all along the path of a far station that's heard" {
   station = stations[each(0..station_count)]
-  for tick in 0..ticks.per_day by 5 * ticks.per_minute {
+  midnight = each(0, 61, 105, 152, 198, 243, 290, 335) * ticks.per_day
+  for tick in midnight..midnight + ticks.per_day by 5 * ticks.per_minute {
     if station.km() < reception.far_km or station.strength(tick) == 0 { continue }
     sun = earth.sun_at(tick)
     for step in 0..=200 {

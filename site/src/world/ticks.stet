@@ -18,8 +18,6 @@ pub fn hour_of(tick: Tick) -> Int {
   tick.floor_mod(per_day) / per_hour
 }
 
-pub fn same_day_at(tick: Tick, hour: Int) -> Tick { tick - tick.floor_mod(per_day) + at(hour, 0) }
-
 pub fn start_of_minute(tick: Tick) -> Tick { tick - tick.floor_mod(per_minute) }
 
 // How much of the day has gone, from 0 at midnight up to 1.
