@@ -31,8 +31,8 @@ test "the clock gives the date and the season, which a month's sleep moves on by
   tab.set_frame_rate(5)
   expect clock(tab) == ["21 October, autumn", "Night 1", "21:14"]
   tab.double_click("Sleep a month")
-  wait(6s)
-  expect clock(tab) == ["20 December, winter", "Night 61", "21:17"]
+  wait(3100ms)
+  expect clock(tab) == ["20 December, winter", "Night 61", "21:15"]
   reopen_at(tab, on_night(366, 21, 14))
   expect clock(tab) == ["21 October, autumn", "Night 366", "21:14"]
 }

@@ -14,6 +14,7 @@ pub var history: List<Frozen<Air>> = []
 pub var rows_made = 0
 pub var is_hurrying = false
 var was_far_behind = false
+var kept_up_at = Clock.monotonic()
 
 // The tick that the clock is hurrying to, or else the present one. Plans are made from this, so
 // that they needn't be made again for each day that flies by.
@@ -44,7 +45,8 @@ pub fn next_ticks() -> List<Tick> {
   // A hurry ends with a run of ticks that all come at once, and nobody hears those either.
   @is_hurrying = is_far_behind or @was_far_behind
   @was_far_behind = is_far_behind
-  pace.next_ticks(@now, @goal)
+  if not is_far_behind { @kept_up_at = Clock.monotonic() }
+  pace.next_ticks(@now, @goal, behind_for: Clock.monotonic() - @kept_up_at)
 }
 
 pub fn record(take next: Air) {

@@ -17,6 +17,12 @@ test "even a month's sleep is caught up within a few seconds" {
   expect shown == due
 }
 
+test "a hurry ends at once when it has taken three seconds" {
+  expect next_ticks(0, 12_000_000, behind_for: 2999ms) == [1_000_000]
+  expect next_ticks(0, 12_000_000, behind_for: 3s) == [12_000_000]
+  expect next_ticks(10, 13, behind_for: 3s) == [11, 12, 13]
+}
+
 test "the first evening begins at 21:14, and an hour takes two minutes" {
   now = Clock.now()
   expect ticks.clock_text(Setting(now).tick_at(now + 2m)) == "22:14"
