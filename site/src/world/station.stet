@@ -39,8 +39,12 @@ pub fn Station.lights(self, tick: Tick) -> List<Percent> {
   claim result.size == path.size == 25
   claim every i, point in path { result[i] == earth.light_at(point, earth.sun_at(tick)) }
 
+  lights_along(earth.path_to(@position), tick)
+}
+
+fn lights_along(path: [Point], tick: Tick) -> List<Percent> {
   sun = earth.sun_at(tick)
-  earth.path_to(@position).map(point => earth.light_at(point, sun))
+  path.map(point => earth.light_at(point, sun))
 }
 
 pub fn Station.strength(self, tick: Tick) -> Percent {
@@ -49,6 +53,15 @@ pub fn Station.strength(self, tick: Tick) -> Percent {
 
   if not timetable.is_on_air(@sessions, tick) { return 0 }
   reception.strength(@khz, @km(), @lights(tick))
+}
+
+// Most of that work is finding the path, so whoever asks about many ticks finds it once.
+pub fn Station.strength_along(self, path: List<Point>, tick: Tick) -> Percent {
+  proved require identical(path, earth.path_to(@position))
+  claim result == @strength(tick)
+
+  if not timetable.is_on_air(@sessions, tick) { return 0 }
+  reception.strength(@khz, @km(), lights_along(path, tick))
 }
 
 pub table Outlook | label: Str {
@@ -64,8 +77,14 @@ pub fn Station.outlook(self, tick: Tick) -> Outlook {
   claim (result == :clear) == (@strength(tick) >= reception.readable)
   claim (result != :off_air) == any session in @sessions { timetable.is_running(session, tick) }
 
+  @outlook_along(earth.path_to(@position), tick)
+}
+
+pub fn Station.outlook_along(self, path: List<Point>, tick: Tick) -> Outlook {
+  proved require identical(path, earth.path_to(@position))
+
   if not timetable.is_on_air(@sessions, tick) { return :off_air }
-  if @strength(tick) >= reception.readable { return :clear }
+  if @strength_along(path, tick) >= reception.readable { return :clear }
   would_darkness_help = reception.strength(@khz, @km(), [0]) >= reception.readable
   if would_darkness_help { :daylight } else { :skipping }
 }
