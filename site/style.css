@@ -68,6 +68,22 @@ h1, h2, h3, p { margin: 0 }
   .set { min-height: 34rem }
 }
 
+/* Between a phone's cards and a wide table, each row of the handbook takes two lines. */
+@media (48rem < width < 72rem) {
+  .shelf tr {
+    display: grid;
+    grid-template-columns: minmax(0, 1fr) 10rem 6rem 7rem;
+    align-items: center;
+    padding-block: 0.3rem;
+    border-bottom: 1px solid var(--border);
+  }
+
+  .shelf tr > :is(th, td) { height: auto; padding-block: 0.2rem; border: 0; box-shadow: none }
+  .shelf tr > :nth-child(5) { padding-left: 0.5rem }
+  .shelf tr > :nth-child(4) { padding-right: 0 }
+  .shelf tr > :last-child { grid-column: span 2 }
+}
+
 @media print {
   .page:has(dialog) > :not(dialog) { display: none }
 }

@@ -1,29 +1,56 @@
 // The list of stations, with their tunes and timetables.
 import fields
 import extra/data_table { column }
+import ../broadcast/calls
+import ../broadcast/planning
 import ../state/desk
 import ../state/night
 import ../state/radio
+import ../world/calendar
 import ../world/forecast
 import ../world/station { Outlook }
 import ../world/stations { StationId, station_ids, stations }
+import ../world/ticks { Tick }
 import ./play_button { PlayButton }
 
 // The handbook gives a frequency only to within this, until the station has been identified.
 const rough_khz = 50
 
-pub data Entry { id: Int, name: Text, km: Int, khz: Int, hours: Text, outlook: Text }
+live noon = forecast.last_noon(night.goal)
+
+pub data Entry {
+  id: Int,
+  name: Text,
+  km: Int,
+  khz: Int,
+  hours: Text,
+  outlook: Text,
+  next_call: Int?,
+}
+
 pub Entry is fields.Fields
 
-fn entry_for(id: StationId, outlook: Str) -> Entry {
+fn entry_for(id: StationId, outlook: Str, next_call: Tick?) -> Entry {
   station = stations[id]
   khz = if desk.log.has(id) { station.khz } else { station.khz / rough_khz * rough_khz }
-  Entry { id, name: station.name, km: station.km(), khz, hours: station.hours_text(), outlook }
+  Entry {
+    id,
+    name: station.name,
+    km: station.km(),
+    khz,
+    hours: station.hours_text(),
+    outlook,
+    next_call,
+  }
 }
 
 pub view Handbook() {
   live outlooks = stations.map(station => station.outlook(night.now))
-  live entries = station_ids.map(id => entry_for(id, @outlooks[id].label))
+
+  // The answers change only when a call begins, so they aren't sought at every tick.
+  live last_call = night.goal - calls.since_last(night.goal)
+  live next_calls = stations.map(station => planning.next_clear_call(station, @last_call))
+  live entries = station_ids.map(id => entry_for(id, @outlooks[id].label, @next_calls[id]))
   live columns = [
     column("name", "Station"),
     column("tune", "Signature tune", sortable: false, has_data: false),
@@ -31,13 +58,14 @@ pub view Handbook() {
     column("khz", "kHz", numeric: true),
     column("hours", "On the air", sortable: false),
     column("outlook", "Just now"),
+    column("next_call", "Next clear call"),
   ]
   live table = data_table.table(@entries, entry => entry.name, @columns, default_sort: "km")
 
   <p class="legend">
-    "Each bar runs from noon to noon. It's "
+    "Each bar runs from noon on {calendar.date_text(@noon)} to the next noon. It's "
     <b>"lit"</b>
-    " while the station reaches you, and gray while it's on the air but can't."
+    " while the station reaches you, and gray while it's on the air but can't. A call is clear if its whole tune reaches you."
   </p>
   <data_table.Table table={@table} label="Stations">
     view cell(entry, field) {
@@ -64,6 +92,15 @@ view Cell(id: StationId, entry: Entry, field: Str) {
       "{entry.khz.with_commas()}–{(entry.khz + rough_khz).with_commas()}"
     </span>
     "hours" => <div class="hours"><small>{entry.hours}</small><DayBar id={id}/></div>
+    "next_call" => {
+      call = entry.next_call else return
+      <div class="next-call">
+        <time><small>"{calendar.date_text(call)} "</small>{ticks.clock_text(call)}</time>
+        <button class="small" aria-label="Wake me for {entry.name}" on.click={wake_for(id, call)}>
+          "Wake me"
+        </button>
+      </div>
+    }
     else => <span class="status" class.success={entry.outlook == Outlook.clear.label}>
       {entry.outlook}
     </span>
@@ -75,11 +112,22 @@ fn tune_to(id: StationId) {
   Window.scroll_into_view("set")
 }
 
+fn wake_for(id: StationId, call: Tick) {
+  night.skip_to(planning.waking_time(call))
+
+  // A glide would stop short if the tab were hidden during the doze.
+  if desk.log.has(id) { radio.turn_to(stations[id].hz()) }
+  Window.scroll_into_view("set")
+}
+
+// A mark under the bar for each hour, which is longer for every sixth.
+const hour_marks =
+  List.filled_by(25, hour => "M{60 * hour} 8v{if hour % 6 == 0 { 4 } else { 2 }}").join("")
+
 view DayBar(id: StationId) {
-  live noon = forecast.last_noon(night.goal)
   live spells = forecast.spells(stations[id], @noon)
 
-  <svg viewBox="0 0 1440 10" preserveAspectRatio="none" aria-hidden="true">
+  <svg viewBox="0 0 1440 12" preserveAspectRatio="none" aria-hidden="true">
     for spell in @spells key spell.from {
       <rect
         class="spell-{spell.outlook.name}"
@@ -89,6 +137,10 @@ view DayBar(id: StationId) {
         height="6"
       />
     }
+    <path d={hour_marks}/>
     <rect class="now" x={forecast.minutes_after_noon(night.now) - 5} width="10" height="10"/>
   </svg>
+  <div class="ruler" aria-hidden="true">
+    for hour in 12..=36 by 6 key hour { <span>{(hour % 24).zero_pad(2)}</span> }
+  </div>
 }
