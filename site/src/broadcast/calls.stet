@@ -14,6 +14,9 @@ pub fn since_last(tick: Tick) -> Int { tick.floor_mod(interval) }
 
 pub fn next_after(tick: Tick) -> Tick { tick - since_last(tick) + interval }
 
+// Whether no call begins between two ticks.
+pub fn share_a_call(a: Tick, b: Tick) -> Bool { a.floor_div(interval) == b.floor_div(interval) }
+
 // The sound of a station's signature, `age` ticks after it began.
 pub fn signature(station: Station, age: Int) -> List<Partial> {
   station.signature.notes.flat_map(note => {

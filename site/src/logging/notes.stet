@@ -52,7 +52,7 @@ pub fn Notes.is_whole(self, id: StationId) -> Bool {
   true
 }
 
-proof fn call_signs_differ() {
+pub proof fn call_signs_differ() {
   claim every a: StationId {
     every b: StationId { a == b or stations[a].call_sign != stations[b].call_sign }
   }
@@ -100,4 +100,27 @@ pub fn Notes.tear_up(edit self, id: StationId) {
   }
 
   @marks.retain(mark => mark.call_sign != stations[id].call_sign)
+}
+
+pub spec fn Notes.has_from_call(self, id: StationId, position: Int, now: Tick) -> Bool {
+  any mark in @marks {
+    mark.call_sign == stations[id].call_sign
+      and mark.position == position
+      and mark.heard_at.floor_div(20 * ticks.per_minute) == now.floor_div(20 * ticks.per_minute)
+  }
+}
+
+// Just the notes that were heard in the call that had last begun by `now`.
+pub fn Notes.of_call(self, now: Tick) -> Notes {
+  claim every id: StationId {
+    every position: Int { result.has(id, position) == @has_from_call(id, position, now) }
+  }
+
+  Notes { marks: @marks.filter(mark => calls.share_a_call(mark.heard_at, now)) }
+}
+
+pub fn Notes.joined(self, other: Notes) -> Notes {
+  claim every mark: Mark { result.marks.has(mark) == (@marks.has(mark) or other.marks.has(mark)) }
+
+  Notes { marks: @marks + other.marks.filter(mark => not @marks.has(mark)) }
 }
