@@ -3,6 +3,7 @@ import storage
 import ../broadcast/air { Air }
 import ../logging/logbook { Logbook, Report }
 import ../logging/notes { Notes }
+import ../logging/stamps { Stamp, Stamps }
 import ../receiver/hearing
 import ../receiver/tuning { Hz }
 import ../world/stations { StationId, station_ids }
@@ -17,6 +18,14 @@ live spare = storage.slot("night-dial.spare-logbook", Logbook(), area: :unsent, 
 pub live log = @saved.value.joined(@spare.value)
 pub live card_count = station_ids.count(id => @log.has(id))
 pub var card_in_hand: StationId? = none
+
+live saved_stamps = storage.slot("night-dial.stamps", Stamps())
+
+// Two tabs can earn stamps in the same tick, and then one's save of a slot can undo the other's.
+// Records are saved one by one, and outlast a crash too.
+live spare_stamps = storage.records<Stamp>("night-dial.spare-stamps", shows_notice: false)
+
+pub live stamps = @saved_stamps.value.joined(@spare_stamps.all.values())
 
 live saved_pad = storage.slot("night-dial.notes", Notes(), area: :unsent, shows_notice: false)
 pub live pad = @saved_pad.value
@@ -52,7 +61,9 @@ pub fn identify(heard: StationId, named: StationId) {
   heard_at = @pad.last_heard_at(heard) else return
   report = Report { heard, named, heard_at }
   taken_down = @pad
-  _ = @saved.change(it => it.send(report, taken_down))
+  had_card = @log.has(heard)
+  was_sent = @saved.change(it => it.send(report, taken_down))
+  if was_sent and not had_card and @log.card_from(heard) is some(card) { keep(Stamp.first_on(card)) }
 
   // The card may have come to another tab, while this one was frozen.
   if named == heard and @log.has(heard) {
@@ -64,6 +75,12 @@ pub fn identify(heard: StationId, named: StationId) {
     @mistake = Mistake { report, needle: radio.dial.hz }
     @saved_pad.change(it => it.tear_up(heard))
   }
+}
+
+fn keep(stamp: Stamp) {
+  all = @stamps.joined([stamp])
+  @spare_stamps.set("{stamp.call_sign} {stamp.heard_at}", stamp)
+  @saved_stamps.change(it => it = it.joined(all.earned))
 }
 
 pub fn pick_up_card(id: StationId) { @card_in_hand = id }

@@ -29,6 +29,8 @@
   font: italic 3.5cqw / 1.2 var(--serif);
 }
 
+.stamp-count { margin-bottom: 0.8rem; color: var(--dim) }
+
 .album {
   display: grid;
   grid-template-columns: repeat(auto-fill, minmax(min(19rem, 100%), 1fr));

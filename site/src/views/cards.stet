@@ -2,10 +2,12 @@
 import icons { Icon }
 import widgets/dialog
 import ../state/desk
+import ../world/calendar { Season }
 import ../world/stations { StationId, station_count, station_ids, stations }
 import ../world/ticks { Tick }
 import ./card_art { CardArt }
 import ./staff { WholeTune }
+import ./stamp_places { StampPlaces }
 
 view CardFace(id: StationId, heard_at: Tick) {
   live station = stations[id]
@@ -23,6 +25,7 @@ view CardFace(id: StationId, heard_at: Tick) {
       <div><dt>"Distance"</dt><dd>"{@station.km().with_commas()} km"</dd></div>
     </dl>
     <WholeTune tune={@station.signature}/>
+    <StampPlaces id={id}/>
     <p>{@station.greeting}</p>
   </article>
 }
@@ -52,6 +55,7 @@ pub view CardInHand() {
 }
 
 pub view Album() {
+  <p class="stamp-count">"{desk.stamps.count(desk.log)} of {station_count * Season.all.size} stamps"</p>
   if desk.card_count == 0 {
     <p class="empty">
       "No cards yet. Stay on a station through its signature tune, and then name it."
