@@ -1,6 +1,7 @@
 // The season stamps on the listener's cards. They're kept apart from the logbook, so that a stamp
 // can't alter a card, and an earlier release that saves the logbook can't drop a stamp.
 import json { Json }
+import ../broadcast/calls
 import ../world/calendar { Season, season_of }
 import ../world/stations { StationId, station_ids, stations }
 import ../world/ticks { Tick }
@@ -40,12 +41,18 @@ pub fn Stamps.has(self, log: Logbook, id: StationId, season: Season) -> Bool {
     or @earned.any(stamp => stamp.call_sign == sign and season_of(stamp.heard_at) == season)
 }
 
-pub fn Stamps.is_owed(self, log: Logbook, id: StationId, now: Tick) -> Bool {
-  log.has(id) and not @has(log, id, season_of(now))
+pub fn Stamps.is_owed(self, log: Logbook, id: StationId, season: Season) -> Bool {
+  log.has(id) and not @has(log, id, season)
 }
 
 pub fn Stamps.count(self, log: Logbook) -> Int {
   station_ids.sum(id => Season.all.count(season => @has(log, id, season)))
+}
+
+// The stations that have given a stamp for the latest call, not counting one on a new card.
+pub fn Stamps.just_given(self, now: Tick) -> List<StationId> {
+  fresh = @earned.filter(stamp => not stamp.came_with_card and calls.share_a_call(stamp.heard_at, now))
+  station_ids.filter(id => fresh.any(stamp => stamp.call_sign == stations[id].call_sign))
 }
 
 // The stamp that's been earned by now, if `heard` has every note of this call.
@@ -60,7 +67,7 @@ pub fn Stamps.earned_by(self, log: Logbook, heard: Notes, id: StationId, now: Ti
     stamp == Stamp { call_sign: stations[id].call_sign, heard_at: now, came_with_card: false }
   }
 
-  if not @is_owed(log, id, now) or not heard.of_call(now).is_whole(id) { return none }
+  if not @is_owed(log, id, season_of(now)) or not heard.of_call(now).is_whole(id) { return none }
   Stamp { call_sign: stations[id].call_sign, heard_at: now, came_with_card: false }
 }
 

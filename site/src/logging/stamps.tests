@@ -1,5 +1,4 @@
 import ../broadcast/air { Air }
-import ../broadcast/calls
 import ../broadcast/planning
 import ../receiver/tuning { Hz }
 import ../world/stations { station_count }

@@ -6,6 +6,7 @@ import ../logging/notes { Notes }
 import ../logging/stamps { Stamp, Stamps }
 import ../receiver/hearing
 import ../receiver/tuning { Hz }
+import ../world/calendar
 import ../world/stations { StationId, station_ids }
 import ./radio
 
@@ -31,6 +32,12 @@ live saved_pad = storage.slot("night-dial.notes", Notes(), area: :unsent, shows_
 pub live pad = @saved_pad.value
 var last_heard: StationId? = none
 
+// The notes that count toward a stamp. Tabs share them, as they do the notepad's. Each keeps its
+// own too, since one that's undone by another tab's save can't be made up at the next call.
+var own_call_notes = Notes()
+live saved_call_notes = storage.slot("night-dial.call-notes", Notes(), shows_notice: false)
+pub live call_notes = @own_call_notes.joined(@saved_call_notes.value)
+
 // The last report, if it was wrong, and where the needle was when it was sent.
 pub data Mistake { report: Report, needle: Hz }
 pub var mistake: Mistake? = none
@@ -44,6 +51,7 @@ pub live subject: StationId? = match radio.locked {
 pub fn listen(now: Air, needle: Hz) {
   id = hearing.locked_station(now, needle) else return
   @last_heard = id
+  if @stamps.is_owed(@log, id, calendar.season_of(now.tick)) { listen_for_stamp(id, now, needle) }
   if @pad.is_whole(id) { return }
 
   // Most ticks bring no new note, and needn't be saved. If another tab's save overwrites this one,
@@ -53,6 +61,15 @@ pub fn listen(now: Air, needle: Hz) {
   if after == @pad { return }
   @saved_pad.change(it => it.listen(now, needle))
   if @pad.is_whole(id) and @mistake?.report.heard == id { @mistake = none }
+}
+
+fn listen_for_stamp(id: StationId, now: Air, needle: Hz) {
+  before = @call_notes.of_call(now.tick)
+  var heard = copy before
+  heard.listen(now, needle)
+  @own_call_notes = heard
+  if heard != before { @saved_call_notes.change(it => it = heard.joined(it).of_call(now.tick)) }
+  if @stamps.earned_by(@log, heard, id, now.tick) is some(stamp) { keep(stamp) }
 }
 
 // A wrong name costs the notes, so that guessing is slower than listening.
@@ -80,7 +97,7 @@ pub fn identify(heard: StationId, named: StationId) {
 fn keep(stamp: Stamp) {
   all = @stamps.joined([stamp])
   @spare_stamps.set("{stamp.call_sign} {stamp.heard_at}", stamp)
-  @saved_stamps.change(it => it = it.joined(all.earned))
+  @saved_stamps.change(it => it = all.joined(it.earned))
 }
 
 pub fn pick_up_card(id: StationId) { @card_in_hand = id }

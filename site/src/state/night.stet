@@ -1,6 +1,8 @@
 // The passing of time, and the last few seconds of the air.
 import storage
 import ../broadcast/air { Air }
+import ../broadcast/calls
+import ../world/calendar
 import ../world/pace { Setting }
 import ../world/ticks { Tick }
 
@@ -19,6 +21,10 @@ var kept_up_at = Clock.monotonic()
 // The tick that the clock is hurrying to, or else the present one. Plans are made from this, so
 // that they needn't be made again for each day that flies by.
 pub var goal = due()
+
+// The next clear calls change only when a call begins, so they're sought from this.
+pub live last_call = @goal - calls.since_last(@goal)
+pub live season = calendar.season_of(@now)
 
 pub live latest = @history.last() else Frozen.of(Air { tick: 0 })
 pub live now = @latest.tick

@@ -24,6 +24,31 @@ pub view Guide() {
       </p>
     </section>
     <section class="stack">
+      <h2>"The turning year"</h2>
+      <p>
+        "Your first night is 21 October. Winter is December to February, and spring, summer and autumn have three months each. Long winter nights keep far paths open, and in summer some stay shut for months."
+      </p>
+      <p>"You can doze an hour, sleep until dusk, or sleep a month, which is 30 days."</p>
+    </section>
+    <section class="stack">
+      <h2>"Planning"</h2>
+      <p>
+        "A call is clear if the station can be made out from its first note to the end of its last. The handbook gives each station's next clear call, and can be sorted by it. Its bars show this noon to the next."
+      </p>
+      <p>
+        "“Wake me” dozes until five minutes before that call. If you have the station's card it tunes the set too, and if not, you'll have to find the signal. Leave the set switched on."
+      </p>
+    </section>
+    <section class="stack">
+      <h2>"Season stamps"</h2>
+      <p>
+        "Each card has places for four stamps, so there are 80 in all. A new card comes with the one for the season when you heard its tune, and a card from before the year turned has autumn's."
+      </p>
+      <p>
+        "For each of the others, hear every note of its tune within one call in that season. There's no need to name it again. The handbook and the notepad say who still owes this season's stamp, and “Skip the wait” takes you to the next clear call."
+      </p>
+    </section>
+    <section class="stack">
       <h2>"Keys"</h2>
       <shortcuts.Sheet commands={keys.commands}/>
       <p>"While the globe has the focus, the arrows turn it instead."</p>

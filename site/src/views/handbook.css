@@ -3,6 +3,7 @@
 .name { white-space: normal }
 .name b { font: 1.1rem var(--serif) }
 small { display: block; color: var(--dim) }
+.owed { color: var(--amber) }
 
 .hours { width: clamp(11rem, 16vw, 20rem) }
 .hours svg { display: block; width: 100%; height: 1.1rem; overflow: visible }

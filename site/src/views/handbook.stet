@@ -1,7 +1,6 @@
 // The list of stations, with their tunes and timetables.
 import fields
 import extra/data_table { column }
-import ../broadcast/calls
 import ../broadcast/planning
 import ../state/desk
 import ../state/night
@@ -46,10 +45,7 @@ fn entry_for(id: StationId, outlook: Str, next_call: Tick?) -> Entry {
 
 pub view Handbook() {
   live outlooks = stations.map(station => station.outlook(night.now))
-
-  // The answers change only when a call begins, so they aren't sought at every tick.
-  live last_call = night.goal - calls.since_last(night.goal)
-  live next_calls = stations.map(station => planning.next_clear_call(station, @last_call))
+  live next_calls = stations.map(station => planning.next_clear_call(station, night.last_call))
   live entries = station_ids.map(id => entry_for(id, @outlooks[id].label, @next_calls[id]))
   live columns = [
     column("name", "Station"),
@@ -78,6 +74,9 @@ view Cell(id: StationId, entry: Entry, field: Str) {
   match field {
     "name" => <div class="name">
       <b>{entry.name}</b><small>"{stations[id].place} · {stations[id].about}"</small>
+      if desk.stamps.is_owed(desk.log, id, night.season) {
+        <small class="owed">"Owes its {night.season.name} stamp"</small>
+      }
     </div>
     "tune" => <PlayButton id={id}/>
     "km" => "{entry.km.with_commas()} km"

@@ -11,7 +11,7 @@ pub view Masthead() {
   <header class="masthead">
     <h1>"Along the Night Dial"</h1>
     <div class="when">
-      <p class="date">"{calendar.date_text(night.now)}, {calendar.season_of(night.now).name}"</p>
+      <p class="date">"{calendar.date_text(night.now)}, {night.season.name}"</p>
       <p class="clock">
         <small>
           if @is_day { "Daylight" } else { "Night {ticks.night_of(night.now)}" }

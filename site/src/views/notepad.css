@@ -17,7 +17,13 @@
 h2 { color: var(--ink); font: italic 1.45rem / 1.1 var(--serif) }
 .facts { font: 0.75rem var(--mono) }
 .mistake { color: #9c2410; font-style: italic }
+.owed { color: #9c2410 }
+.news { display: contents }
+.news p { padding: 0.3rem 0.5rem; border: 3px double; border-radius: 6px; color: #25692f; font-weight: 700 }
 .notepad > :global(.staff) { width: 100%; height: 4.4rem; color: var(--ink) }
+
+/* A taller notepad would stretch the picture beside it, each time that the needle crossed a station. */
+.notepad:has(.owed) > :global(.staff) { height: 2.6rem }
 
 .stamp {
   display: flex;
@@ -35,6 +41,7 @@ h2 { color: var(--ink); font: italic 1.45rem / 1.1 var(--serif) }
 
 .stamp:hover { background: var(--ink); color: var(--cream) }
 .notepad > .stamp { margin-top: auto }
+.pair { display: grid; grid-template-columns: 1fr 1fr; gap: 0.4rem; margin-top: auto }
 
 .choices { display: grid; gap: 0.35rem; margin: auto 0 0; padding: 0 }
 .choices li { display: grid; grid-template-columns: 9rem 1fr; gap: 0.4rem; color: var(--ink) }

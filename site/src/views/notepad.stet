@@ -2,17 +2,22 @@
 import icons { Icon }
 import ../broadcast/air
 import ../broadcast/calls
+import ../broadcast/planning
 import ../receiver/seeking
 import ../receiver/tuning { reach_hz }
 import ../state/desk
 import ../state/night
 import ../state/radio
 import ../state/speaker
+import ../world/calendar
 import ../world/reception { readable }
 import ../world/stations { StationId, stations }
-import ../world/ticks
+import ../world/ticks { Tick }
 import ./play_button { PlayButton }
 import ./staff { Staff, WholeTune }
+
+// This is time enough to wake from a doze of up to twenty minutes.
+const skip_lead = 2 * ticks.per_second
 
 pub view Notepad() {
   <section class="notepad" aria-label="Notepad" tabindex="-1">
@@ -23,6 +28,11 @@ pub view Notepad() {
         named={it.report.named}
       />
     }
+    <div class="news" role="status">
+      for id in desk.stamps.just_given(night.now) {
+        <p>"New stamp: {night.season.name}, from {stations[id].name}."</p>
+      }
+    </div>
     match desk.subject {
       none => <BetweenStations/>
       some(id) if desk.log.has(id) => <Known id={id}/>
@@ -57,7 +67,44 @@ view Known(id: StationId) {
   <p class="facts">"{@station.place} · {@station.km().with_commas()} km"<Echo id={id}/></p>
   <WholeTune tune={@station.signature}/>
   <p>"{@station.about}. On the air {@station.hours_text()}."</p>
+  if desk.stamps.is_owed(desk.log, id, night.season) { <OwedStamp id={id}/> } else { <CardButton id={id}/> }
+}
+
+view CardButton(id: StationId) {
   <button class="plain stamp" on.click={desk.pick_up_card(id)}>"See its card"</button>
+}
+
+view OwedStamp(id: StationId) {
+  live next_call = planning.next_clear_call(stations[id], night.last_call)
+  live is_next = @next_call == night.last_call + calls.interval
+  live is_on_course = speaker.setup.plays_band_at(night.now)
+    and calls.note_at(stations[id], night.now) is some(position)
+    and desk.call_notes.of_call(night.now).taken_from(id).size > position
+
+  <p class="owed">"It owes you its {night.season.name} stamp."</p>
+  if @is_on_course {
+    <p class="advice">"That's its signature tune. Stay tuned to the last note…"</p>
+  } else if @next_call is some(call) {
+    season = calendar.season_of(call)
+    <p class="advice">
+      if not speaker.is_on { "Switch the set on to hear it. " }
+      "Its next clear call is at {ticks.clock_text(call)}"
+      if not @is_next { " on {calendar.date_text(call)}" }
+      if season == night.season { "." } else { ", but that's in {season.name}." }
+    </p>
+  }
+  <div class="pair">
+    <CardButton id={id}/>
+    if not @is_on_course and @next_call is some(call) {
+      <SkipButton to={if @is_next { call - skip_lead } else { planning.waking_time(call) }}/>
+    }
+  </div>
+}
+
+view SkipButton(to: Tick) {
+  <button class="plain stamp" on.click={night.skip_to(to)}>
+    <Icon name={icons.fast_forward}/>"Skip the wait"
+  </button>
 }
 
 view Echo(id: StationId) {
@@ -94,9 +141,7 @@ view Advice(id: StationId) {
     <p class="advice">
       "It plays its signature tune at {ticks.clock_text(@call)}, in {seconds.with_noun("second", "seconds")}."
     </p>
-    <button class="plain stamp" on.click={night.skip_to(@call - 2 * ticks.per_second)}>
-      <Icon name={icons.fast_forward}/>"Skip the wait"
-    </button>
+    <SkipButton to={@call - skip_lead}/>
   }
 }
 
