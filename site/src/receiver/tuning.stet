@@ -1,12 +1,16 @@
 // Where the set is tuned, and how much of the band the picture shows. The needle stays in the
-// middle of the picture and the band slides under it, so to pan is to tune.
+// middle of the picture and the band slides under it, so to pan is to tune. Only when nearly all of
+// the band is shown does the band stop at the picture's edge, and the needle move instead.
 import ../broadcast/air { highest_hz, lowest_hz }
 
 // The set hears whatever is nearer to the needle than this.
 pub const reach_hz = 4000
 
 pub const narrowest_span = 2 * reach_hz
-const widest_span = 2 * (highest_hz - lowest_hz + reach_hz)
+
+// The whole band is shown with this much to spare at each end, which leaves room for its labels.
+const margin_hz = 10_000
+pub const widest_span = highest_hz - lowest_hz + 2 * margin_hz
 
 pub type Hz = Int where lowest_hz <= it <= highest_hz
 pub type Span = Int where narrowest_span <= it <= widest_span
@@ -17,27 +21,39 @@ pub data Tuning { hz: Hz, span: Span }
 pub fn Tuning.turn_to(edit self, hz: Int) { @hz = hz.clamp(lowest_hz, highest_hz) }
 
 // Slides the band to the right by a fraction of the picture's width.
-pub fn Tuning.slide(edit self, fraction: F64) { @turn_to(@hz_at(0.5 - fraction)) }
+pub fn Tuning.slide(edit self, fraction: F64) {
+  @turn_to((F64(@hz) - fraction * F64(@span)).round().to_int_clamped())
+}
 
-// The span that shows both ends of the band, from where the needle is.
-pub fn Tuning.whole_span(self) -> Span { 2 * (max(@hz - lowest_hz, highest_hz - @hz) + reach_hz) }
+pub fn Tuning.shows_all(self) -> Bool { @span == widest_span }
+
+// The frequency in the middle of the picture. The less of the band that's hidden, the less of the
+// picture may lie beyond it.
+fn Tuning.middle(self) -> Int {
+  // Zoomed right out, the picture is of the whole band, wherever the needle is.
+  claim if @shows_all() { result == 6_150_000 }
+  claim if @span <= 200_000 { result == @hz }
+
+  (center, leeway) = ((lowest_hz + highest_hz) / 2, (widest_span - @span) * 3 / 2)
+  @hz.clamp(center - leeway, center + leeway)
+}
 
 pub fn Tuning.zoom(edit self, scale: F64) {
-  @span = (F64(@span) / scale).to_int_clamped(narrowest_span, max(@span, @whole_span()))
+  @span = (F64(@span) / scale).to_int_clamped(narrowest_span, widest_span)
 }
 
 // The frequency that's this far across the picture, from 0 at the left to 1 at the right.
 pub fn Tuning.hz_at(self, across: F64) -> Int {
-  (F64(@hz) + (across - 0.5) * F64(@span)).round().to_int_clamped()
+  (F64(@middle()) + (across - 0.5) * F64(@span)).round().to_int_clamped()
 }
 
-pub fn Tuning.across(self, hz: Int) -> F64 { 0.5 + F64(hz - @hz) / F64(@span) }
+pub fn Tuning.across(self, hz: Int) -> F64 { 0.5 + F64(hz - @middle()) / F64(@span) }
 
 pub fn Tuning.column(self, hz: Int, width: Width) -> Size? {
   claim if result is some(column) { column < width }
   claim if @hz - reach_hz < hz < @hz + reach_hz { result is not none }
 
-  left = @hz - @span / 2
+  left = @middle() - @span / 2
   if left <= hz < left + @span { (hz - left) * width / @span } else { none }
 }
 

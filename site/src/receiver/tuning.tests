@@ -17,6 +17,15 @@ test "no gesture can lose the band, and zooming never changes the station" (
   expect not moved.marks(8).is_empty()
 }
 
+test "zoomed right out, the band fills the picture and the needle is on its own frequency" (
+  hz: Hz,
+) {
+  var tuning = Tuning { hz, span: 120_000 }
+  tuning.zoom(0.0)
+  expect (tuning.across(lowest_hz), tuning.across(highest_hz)) == (1.0 / 32.0, 31.0 / 32.0)
+  expect tuning.hz == hz and tuning.hz_at(tuning.across(hz)) == hz
+}
+
 test "the scale has round marks, and none beyond the band" {
   expect Tuning { hz: 6_003_000, span: 40_000 }.marks(4) == [6_000_000, 6_010_000, 6_020_000]
 }

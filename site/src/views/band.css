@@ -44,7 +44,6 @@
 .needle {
   position: absolute;
   inset-block: 2rem 0;
-  left: 50%;
   translate: -50%;
   border-inline: 1px solid #f4e9d030;
   background: linear-gradient(var(--needle) 0 0) top / 3px 2rem no-repeat;

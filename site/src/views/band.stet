@@ -48,7 +48,9 @@ pub view Band() {
       radio.zoom(motion.scale)
     } else {
       @gesture = :drag
-      radio.slide(motion.dx / event.width)
+
+      // With all of the band in view there's nothing to slide, so the needle follows the pointer.
+      radio.slide((if radio.dial.shows_all() { -motion.dx } else { motion.dx }) / event.width)
     }
   }
 
@@ -56,7 +58,7 @@ pub view Band() {
     if @pointers.lift(event) {
       settle_near(event.x / event.width, click_slack / event.width)
     } else if @gesture == :drag {
-      settle_near(0.5, drag_slack / event.width)
+      settle_near(radio.dial.across(radio.dial.hz), drag_slack / event.width)
     }
   }
 
@@ -76,13 +78,14 @@ pub view Band() {
       <div
         class="needle"
         class.locked={radio.locked is not none}
+        style.left="{percent(radio.dial.hz)}%"
         style.width="{200.0 * F64(reach_hz) / F64(radio.dial.span)}%"
       ></div>
     </div>
     <Welcome/>
     <Buttons
       can_zoom_in={radio.dial.span > tuning.narrowest_span}
-      can_zoom_out={radio.dial.span < radio.dial.whole_span()}
+      can_zoom_out={not radio.dial.shows_all()}
       on.zoom={radio.zoom(value)}
     />
   </div>

@@ -102,6 +102,30 @@ test "Show all shows every station, even from one end of the band" {
   expect tab.count(css(".tag")) == 12
 }
 
+test "Show all fills the picture with the band, and then a click or a drag moves the needle" {
+  set_time_limit(120s)
+  (end, across) = each(("6000000", 1.0 / 32.0), ("6300000", 31.0 / 32.0))
+  tab = open_tab("/")
+  tab.set_frame_rate(5)
+  tab.type("Tuning", end)
+  tab.click("Show all")
+  wait(400ms)
+  expect tab.value("Tuning") == end and middle_of(tab, ".needle", ".glass").is_near(across, 0.002)
+  expect tab.texts(css(".scale > span")).size == 7
+  expect tab.color_at(css(".waterfall"), x_at(tab, 0.5), 5.0).r > 200  // Meridian Standard.
+  point(tab, 0.505)
+  tab.pointer_down()
+  tab.pointer_up()
+  wait(2s)
+  expect frequency(tab) == "6,150.0"
+  tab.pointer_down()
+  point(tab, 0.605)
+  tab.pointer_up()
+  wait(2s)
+  expect frequency(tab) == "6,181.0"
+  expect middle_of(tab, ".needle", ".glass").is_near(191.0 / 320.0, 0.002)
+}
+
 fn middle_of(tab: BrowserTab, part: Str, whole: Str) -> F64 {
   (inner, outer) = (tab.bounding_box(css(part)), tab.bounding_box(css(whole)))
   (inner.x + inner.width / 2.0 - outer.x) / outer.width
