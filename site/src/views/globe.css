@@ -21,6 +21,7 @@ text {
   paint-order: stroke;
   font: 6.5px var(--mono);
   text-anchor: middle;
+  dominant-baseline: central;
 }
 
 .route { fill: none; stroke: var(--amber); stroke-width: 0.5; opacity: 0.55 }

@@ -1,6 +1,7 @@
 // The globe, which shows the darkness, the paths that are open, and a pin for each card.
 import browser
 import extra/gestures { Motion }
+import ../globe/labels { Spot }
 import ../globe/land
 import ../globe/viewpoint { Camera, Viewpoint }
 import ../receiver/seeking
@@ -78,8 +79,7 @@ pub view Globe() {
     ></canvas>
     <svg viewBox="-100 -100 200 200">
       for id in seeking.arriving(night.latest) { <SignalPath id={id} camera={@camera}/> }
-      <Home camera={@camera}/>
-      for id in @pinned { <Pin id={id} camera={@camera}/> }
+      <Places pinned={@pinned} camera={@camera}/>
     </svg>
   </div>
 }
@@ -92,26 +92,49 @@ view SignalPath(id: StationId, camera: Camera) {
   />
 }
 
-view Home(camera: Camera) {
-  live at = camera.project(earth.home) * 100.0
+// A pin's head is this far from its point.
+const head = Spot { x: 20, y: -80 }
 
-  if @at.z > 0.0 {
-    <g class="home" transform="translate({@at.x.to_fixed(1)} {@at.y.to_fixed(1)})">
+fn spot_of(id: StationId, camera: Camera) -> Spot { Spot.of(camera.project(stations[id].position)) }
+
+// The drawing has a radius of 100.
+fn units(thousandths: Int) -> Text { (F64(thousandths) / 10.0).to_fixed(1) }
+
+view Places(pinned: List<StationId>, camera: Camera) {
+  live shown = pinned.filter(id => camera.project(stations[id].position).z > 0.0)
+  live home: List<Spot> = if camera.project(earth.home).z > 0.0 {
+    [Spot.of(camera.project(earth.home))]
+  } else {
+    []
+  }
+
+  live heads =
+    @shown.map(id => spot_of(id, camera)).map(at => Spot { x: at.x + head.x, y: at.y + head.y })
+
+  // The pins round home are too crowded for labels.
+  live named = @shown.filter(id => stations[id].km() > 1000)
+  live placed = labels.place(@home + @named.map(id => spot_of(id, camera)), @home + @heads)
+
+  for id in @shown {
+    at = spot_of(id, camera)
+    <g class="pin" transform="translate({units(at.x)} {units(at.y)})">
+      <line x2={units(head.x)} y2={units(head.y)}/>
+      <circle cx={units(head.x)} cy={units(head.y)} r="2.8"/>
+      if @named.find(id) is some(i) {
+        <Label text={stations[id].call_sign} middle={@placed[@home.size + i]} from={at}/>
+      }
+    </g>
+  }
+  if @home.first() is some(at) {
+    <g class="home" transform="translate({units(at.x)} {units(at.y)})">
       <circle r="2.2"/>
-      <text x="-11" y="2">"You"</text>
+      <Label text="You" middle={@placed[0]} from={at}/>
     </g>
   }
 }
 
-view Pin(id: StationId, camera: Camera) {
-  live at = camera.project(stations[id].position) * 100.0
+view Label(text: Str, middle: Spot?, from: Spot) {
+  at = middle else return
 
-  if @at.z > 0.0 {
-    <g class="pin" transform="translate({@at.x.to_fixed(1)} {@at.y.to_fixed(1)})">
-      <line x2="2" y2="-8"/>
-      <circle cx="2" cy="-8" r="2.8"/>
-      // The pins round home are too crowded for labels.
-      if stations[id].km() > 1000 { <text y="7">{stations[id].call_sign}</text> }
-    </g>
-  }
+  <text x={units(at.x - from.x)} y={units(at.y - from.y)}>{text}</text>
 }

@@ -97,3 +97,27 @@ test "the keyboard alone can reach the globe, and turn it to every pin and to bo
 
   expect stations.all(station => seen.has(station.call_sign) or station.km() <= 1000)
 }
+
+test "no label lies over another, or over You, however the globe is turned" {
+  set_time_limit(240s)
+  tab = open_tab("/")
+  tab.set_frame_rate(1)
+  if each(false, true) { tab.resize(360, 640) }
+  cards = stations.map(station => "\{\"call_sign\":\"{station.call_sign}\",\"heard_at\":5}")
+  tab.store(:local, "night-dial.logbook", "\{\"cards\":[{cards.join(",")}]}")
+  tab.focus(css(".globe"))
+  for key in ["left", "down", "right", "right", "right", "up"] {
+    for _ in 0..3 { tab.press(key) }
+    names = tab.texts(css(".globe text"))
+    expect names.has("You") == (tab.count(css(".home")) == 1)
+    boxes = names.map(name => tab.bounding_box(css(".globe text", text: name)))
+    for i, a in boxes {
+      for b in boxes[..i] {
+        expect a.x + a.width <= b.x
+          or b.x + b.width <= a.x
+          or a.y + a.height <= b.y
+          or b.y + b.height <= a.y
+      }
+    }
+  }
+}
