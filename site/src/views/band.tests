@@ -95,6 +95,19 @@ test "the meter rises on a station, and falls between two" {
   expect tab.attribute(css(".meter"), "aria-label") == "Signal 0 of 9"
 }
 
+test "the meter's needle stays clear of its word" {
+  set_time_limit(120s)
+  tab = open_tab("/")
+  word = tab.bounding_box(css(".meter .word"))
+  for hz in 6_012_000..=6_016_000 by 500 {
+    tab.type("Tuning", "{hz}")
+    needle = tab.bounding_box(css(".meter .pointer"))
+    expect needle.y + needle.height <= word.y
+      or needle.x + needle.width <= word.x
+      or word.x + word.width <= needle.x
+  }
+}
+
 test "Show all shows every station, even from one end of the band" {
   tab = open_tab("/")
   tab.type("Tuning", "6300000")

@@ -83,6 +83,8 @@
 
 .meter line { stroke: #3a2208 }
 .meter text { fill: #3a2208; font: 700 9px var(--serif); text-anchor: middle; letter-spacing: 1px }
+.meter circle { fill: #3a2208 }
+.meter .word { fill: #ffdf9c }
 .meter .pointer { stroke: #c2260c; stroke-width: 1.8 }
 
 @media (max-width: 44rem) {

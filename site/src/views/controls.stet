@@ -96,7 +96,7 @@ view Meter() {
 
   <svg
     class="meter"
-    viewBox="-70 -112 140 52"
+    viewBox="-70 -110 140 56"
     role="img"
     aria-label="Signal {@reading.to_fixed(0)} of 9"
   >
@@ -106,7 +106,10 @@ view Meter() {
         if mark % 2 == 1 { <text y="-99">"{mark}"</text> }
       </g>
     }
-    <text y="-67">"SIGNAL"</text>
-    <line class="pointer" y2="-98" transform="rotate({(@reading * 8.0 - 36.0).round_to(1)})"/>
+    <line class="pointer" y1="-73" y2="-98" transform="rotate({(@reading * 8.0 - 36.0).round_to(1)})"/>
+
+    // The needle comes out from behind this cover, and so never crosses the word.
+    <circle r="74"/>
+    <text class="word" y="-58">"SIGNAL"</text>
   </svg>
 }
