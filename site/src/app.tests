@@ -87,6 +87,13 @@ test "daylight and dusk follow the sun through the year" {
   tab.click("Sleep until dusk")
   tab.reload()
   expect clock(tab) == ["19 June, summer", "Night 242", "20:09"]
+
+  // Pressed during a month's sleep, it goes to the dusk at the end of that.
+  reopen_at(tab, on_night(32, 12, 0))
+  tab.click("Sleep a month")
+  tab.click("Sleep until dusk")
+  tab.reload()
+  expect clock(tab) == ["21 December, winter", "Night 62", "15:52"]
 }
 
 test "the welcome goes for good once the set is switched on" {
@@ -128,6 +135,20 @@ test "the page fits a phone" {
     tab.click(book)
     expect not tab.overflows_horizontally(css("html"))
   }
+}
+
+test "Sleep until dusk comes and goes without moving the other buttons" {
+  set_time_limit(120s)
+  tab = open_tab("/")
+  tab.set_frame_rate(5)
+  tab.resize(each(320, 375, 800, 1100), 740)
+  places = [12, 23].map(hour => {
+    reopen_at(tab, on_night(331, hour, 0))  // September has the longest name.
+    expect tab.is_visible("Sleep until dusk") == (hour == 12)
+    tab.bounding_box("Sleep a month")
+  })
+
+  expect places[0] == places[1]
 }
 
 test "random use breaks nothing" {

@@ -24,3 +24,7 @@
   .dozes { width: 100% }
   .dozes button { flex: 1 }
 }
+
+@media (max-width: 23rem) {
+  .dusk :global(svg) { display: none }
+}

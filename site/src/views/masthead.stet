@@ -5,6 +5,12 @@ import ../world/calendar
 import ../world/earth
 import ../world/ticks
 
+// This goes on from any doze that's under way, as the other buttons do.
+fn sleep_until_dusk() {
+  due = night.due()
+  if earth.is_day_at_home(due) { night.skip_to(earth.dusk_after(due)) }
+}
+
 pub view Masthead() {
   live is_day = earth.is_day_at_home(night.now)
 
@@ -21,7 +27,7 @@ pub view Masthead() {
     </div>
     // This comes and goes during a long doze, so it's placed where it can't move the other two.
     if @is_day {
-      <button class="dusk" on.click={night.skip_to(earth.dusk_after(night.now))}>
+      <button class="dusk" on.click={sleep_until_dusk()}>
         <Icon name={icons.sunset}/>"Sleep until dusk"
       </button>
     }

@@ -53,10 +53,14 @@ pub fn next_ticks(shown: Tick, due: Tick, behind_for: Duration = 0s) -> List<Tic
 
   if due < shown { return [due] }
   if is_far_behind(shown, due) {
-    return [
-      if behind_for >= longest_hurry { due } else { shown + max(most_lag, (due - shown) / 12) },
-    ]
+    return [if behind_for >= longest_hurry { due } else { shown + stride(due - shown) }]
   }
 
   List.filled_by(due - shown, i => shown + 1 + i)
+}
+
+// A long hurry goes by whole days, or the page would flash between day and night.
+fn stride(behind: Int) -> Int {
+  days = behind / ticks.per_day
+  if days >= 2 { max(1, days / 12) * ticks.per_day } else { max(most_lag, behind / 12) }
 }

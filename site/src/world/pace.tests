@@ -17,8 +17,17 @@ test "even a month's sleep is caught up within a few seconds" {
   expect shown == due
 }
 
+test "a long hurry keeps to one time of day until its last two days" {
+  due = 100 * ticks.per_day + 777
+  var shown = 0
+  while due - shown >= 2 * ticks.per_day {
+    shown = next_ticks(shown, due)[0]
+    expect shown % ticks.per_day == 0
+  }
+}
+
 test "a hurry ends at once when it has taken three seconds" {
-  expect next_ticks(0, 12_000_000, behind_for: 2999ms) == [1_000_000]
+  expect next_ticks(0, 12_000_000, behind_for: 2999ms) == [13 * ticks.per_day]
   expect next_ticks(0, 12_000_000, behind_for: 3s) == [12_000_000]
   expect next_ticks(10, 13, behind_for: 3s) == [11, 12, 13]
 }
