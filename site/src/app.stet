@@ -50,7 +50,9 @@ view Page() {
   <div class="page dark" on.keydown={keys.press(event)}>
     <Masthead/>
     <main class="desk">
-      <section id="set" class="set" aria-label="The radio"><WholeBand/><Band/><Controls/></section>
+      <section id="set" class="set" aria-label="The radio" tabindex="-1">
+        <WholeBand/><Band/><Controls/>
+      </section>
       <div class="beside"><Globe/><Notepad/></div>
     </main>
     <Shelf/>

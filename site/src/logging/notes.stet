@@ -113,14 +113,18 @@ pub spec fn Notes.has_from_call(self, id: StationId, position: Int, now: Tick) -
 // Just the notes that were heard in the call that had last begun by `now`.
 pub fn Notes.of_call(self, now: Tick) -> Notes {
   claim every id: StationId {
-    every position: Int { result.has(id, position) == @has_from_call(id, position, now) }
+    every position: Int {
+      result.has(id, position) == @has_from_call(id, position, now)
+    }
   }
 
   Notes { marks: @marks.filter(mark => calls.share_a_call(mark.heard_at, now)) }
 }
 
 pub fn Notes.joined(self, other: Notes) -> Notes {
-  claim every mark: Mark { result.marks.has(mark) == (@marks.has(mark) or other.marks.has(mark)) }
+  claim every mark: Mark {
+    result.marks.has(mark) == (@marks.has(mark) or other.marks.has(mark))
+  }
 
   Notes { marks: @marks + other.marks.filter(mark => not @marks.has(mark)) }
 }

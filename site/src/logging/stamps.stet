@@ -51,7 +51,8 @@ pub fn Stamps.count(self, log: Logbook) -> Int {
 
 // The stations that have given a stamp for the latest call, not counting one on a new card.
 pub fn Stamps.just_given(self, now: Tick) -> List<StationId> {
-  fresh = @earned.filter(stamp => not stamp.came_with_card and calls.share_a_call(stamp.heard_at, now))
+  fresh =
+    @earned.filter(stamp => not stamp.came_with_card and calls.share_a_call(stamp.heard_at, now))
   station_ids.filter(id => fresh.any(stamp => stamp.call_sign == stations[id].call_sign))
 }
 

@@ -68,7 +68,10 @@ fn listen_for_stamp(id: StationId, now: Air, needle: Hz) {
   var heard = copy before
   heard.listen(now, needle)
   @own_call_notes = heard
-  if heard != before { @saved_call_notes.change(it => it = heard.joined(it).of_call(now.tick)) }
+  if heard != before {
+    @saved_call_notes.change(it => it = heard.joined(it).of_call(now.tick))
+  }
+
   if @stamps.earned_by(@log, heard, id, now.tick) is some(stamp) { keep(stamp) }
 }
 
@@ -80,7 +83,9 @@ pub fn identify(heard: StationId, named: StationId) {
   taken_down = @pad
   had_card = @log.has(heard)
   was_sent = @saved.change(it => it.send(report, taken_down))
-  if was_sent and not had_card and @log.card_from(heard) is some(card) { keep(Stamp.first_on(card)) }
+  if was_sent and not had_card and @log.card_from(heard) is some(card) {
+    keep(Stamp.first_on(card))
+  }
 
   // The card may have come to another tab, while this one was frozen.
   if named == heard and @log.has(heard) {

@@ -55,7 +55,9 @@ pub view CardInHand() {
 }
 
 pub view Album() {
-  <p class="stamp-count">"{desk.stamps.count(desk.log)} of {station_count * Season.all.size} stamps"</p>
+  <p class="stamp-count">
+    "{desk.stamps.count(desk.log)} of {station_count * Season.all.size} stamps"
+  </p>
   if desk.card_count == 0 {
     <p class="empty">
       "No cards yet. Stay on a station through its signature tune, and then name it."

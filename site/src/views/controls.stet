@@ -106,7 +106,12 @@ view Meter() {
         if mark % 2 == 1 { <text y="-99">"{mark}"</text> }
       </g>
     }
-    <line class="pointer" y1="-73" y2="-98" transform="rotate({(@reading * 8.0 - 36.0).round_to(1)})"/>
+    <line
+      class="pointer"
+      y1="-73"
+      y2="-98"
+      transform="rotate({(@reading * 8.0 - 36.0).round_to(1)})"
+    />
 
     // The needle comes out from behind this cover, and so never crosses the word.
     <circle r="74"/>

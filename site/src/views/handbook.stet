@@ -116,6 +116,9 @@ fn wake_for(id: StationId, call: Tick) {
 
   // A glide would stop short if the tab were hidden during the doze.
   if desk.log.has(id) { radio.turn_to(stations[id].hz()) }
+
+  // If the focus stayed, the page would scroll back to this row as it's sorted into its new place.
+  Window.focus("set")
   Window.scroll_into_view("set")
 }
 

@@ -144,3 +144,14 @@ test "Wake me is in sight without scrolling sideways, at any width" {
     expect button.x + button.width <= F64(width) and not tab.overflows_horizontally(css("html"))
   }
 }
+
+test "the set stays in view after Wake me, though the rows are then sorted again" {
+  set_time_limit(120s)
+  tab = open_at(on_night(241, 21, 14))
+  tab.click("Next clear call")
+  tab.press_in("Wake me for Radio Paper Crane", "enter")
+  for _ in 0..2 {
+    wait(6s)
+    expect tab.bounding_box(css(".set")).y >= -1.0
+  }
+}

@@ -67,7 +67,11 @@ view Known(id: StationId) {
   <p class="facts">"{@station.place} · {@station.km().with_commas()} km"<Echo id={id}/></p>
   <WholeTune tune={@station.signature}/>
   <p>"{@station.about}. On the air {@station.hours_text()}."</p>
-  if desk.stamps.is_owed(desk.log, id, night.season) { <OwedStamp id={id}/> } else { <CardButton id={id}/> }
+  if desk.stamps.is_owed(desk.log, id, night.season) {
+    <OwedStamp id={id}/>
+  } else {
+    <CardButton id={id}/>
+  }
 }
 
 view CardButton(id: StationId) {
