@@ -16,7 +16,10 @@ pub var history: List<Frozen<Air>> = []
 pub var rows_made = 0
 pub var is_hurrying = false
 var was_far_behind = false
+
+// When the page was last keeping up, by the real clock and by the band's.
 var kept_up_at = Clock.monotonic()
+var kept_up_to = due()
 
 // The tick that the clock is hurrying to, or else the present one. Plans are made from this, so
 // that they needn't be made again for each day that flies by.
@@ -51,8 +54,9 @@ pub fn next_ticks() -> List<Tick> {
   // A hurry ends with a run of ticks that all come at once, and nobody hears those either.
   @is_hurrying = is_far_behind or @was_far_behind
   @was_far_behind = is_far_behind
-  if not is_far_behind { @kept_up_at = Clock.monotonic() }
-  pace.next_ticks(@now, @goal, behind_for: Clock.monotonic() - @kept_up_at)
+  if not is_far_behind { (@kept_up_at, @kept_up_to) = (Clock.monotonic(), @goal) }
+  is_late = pace.is_overdue(@goal - @kept_up_to, Clock.monotonic() - @kept_up_at)
+  pace.next_ticks(@now, @goal, is_late: is_late)
 }
 
 pub fn record(take next: Air) {

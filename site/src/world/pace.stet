@@ -8,9 +8,6 @@ const first_evening = ticks.at(21, 14)
 // A clock that's further behind than this hurries, and skips ticks to catch up.
 const most_lag = 2 * ticks.per_second
 
-// A hurry that has taken this long goes straight to its end.
-const longest_hurry = 3s
-
 // This is over a thousand real years.
 const most_lead = 999_999_999_999
 
@@ -38,9 +35,16 @@ pub fn Setting.skip_to(edit self, tick: Tick, now: Moment) {
 
 pub fn is_far_behind(shown: Tick, due: Tick) -> Bool { due - shown > most_lag }
 
-// The ticks to show next, when `shown` was the last one and it's now `due`. `behind_for` is the
-// real time since the page was last keeping up.
-pub fn next_ticks(shown: Tick, due: Tick, behind_for: Duration = 0s) -> List<Tick> {
+// Whether a hurry across this many ticks has taken so long that it should go straight to its end.
+// A slow or hidden page would otherwise sleep through the call that it was dozing for.
+pub fn is_overdue(tick_count: Int, taken: Duration) -> Bool {
+  claim if taken >= 3s { result }
+
+  taken >= if tick_count <= ticks.at(0, 30) { 1s } else { 3s }
+}
+
+// The ticks to show next, when `shown` was the last one and it's now `due`.
+pub fn next_ticks(shown: Tick, due: Tick, is_late: Bool = false) -> List<Tick> {
   // The picture never runs ahead of the clock, and never stalls while it's behind.
   claim every tick in result { tick <= due and (tick > shown or due < shown) }
   claim result.is_empty() == (shown == due)
@@ -48,12 +52,12 @@ pub fn next_ticks(shown: Tick, due: Tick, behind_for: Duration = 0s) -> List<Tic
   // A page that's up to two seconds late misses nothing.
   claim if 0 <= (due - shown) * ticks.tick_ms <= 2000 { result == range_list(shown + 1, due + 1) }
 
-  // No doze outlasts three seconds, however far it goes and however seldom the page gets to run.
-  claim if behind_for >= 3s and shown != due { result.last() == due }
+  // A hurry that's overdue ends at once, however far it has to go.
+  claim if is_late and shown != due { result.last() == due }
 
   if due < shown { return [due] }
   if is_far_behind(shown, due) {
-    return [if behind_for >= longest_hurry { due } else { shown + stride(due - shown) }]
+    return [if is_late { due } else { shown + stride(due - shown) }]
   }
 
   List.filled_by(due - shown, i => shown + 1 + i)

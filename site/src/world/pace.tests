@@ -26,10 +26,15 @@ test "a long hurry keeps to one time of day until its last two days" {
   }
 }
 
-test "a hurry ends at once when it has taken three seconds" {
-  expect next_ticks(0, 12_000_000, behind_for: 2999ms) == [13 * ticks.per_day]
-  expect next_ticks(0, 12_000_000, behind_for: 3s) == [12_000_000]
-  expect next_ticks(10, 13, behind_for: 3s) == [11, 12, 13]
+test "a hurry ends at once when it's overdue" {
+  expect next_ticks(0, 12_000_000) == [13 * ticks.per_day]
+  expect next_ticks(0, 12_000_000, is_late: true) == [12_000_000]
+  expect next_ticks(10, 13, is_late: true) == [11, 12, 13]
+}
+
+test "a skip to the next call is overdue after a second, and a longer doze after three" {
+  expect [999ms, 1s].map(taken => is_overdue(ticks.at(0, 21), taken)) == [false, true]
+  expect [2999ms, 3s].map(taken => is_overdue(ticks.per_hour, taken)) == [false, true]
 }
 
 test "the first evening begins at 21:14, and an hour takes two minutes" {
