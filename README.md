@@ -9,9 +9,10 @@ sound.
 - **Stay for a station's signature tune,** which comes every 40 seconds, and then say whose it is.
   That earns a card, which you can print, and a pin on the globe, which turns with a drag or the arrows.
   A whole tune waits for its name whenever you're between stations, even if its station has closed.
-- **Use the handbook** to see when the others come through. An hour on the band takes two minutes,
-  and you can doze to hurry it. Your cards, your notes and the clock are kept in your browser,
-  and are shared by its tabs.
+- **Use the handbook** to see when the others come through, and have it wake you for one. An hour on
+  the band takes two minutes, and you can doze to hurry it.
+- **Come back as the year turns.** The nights lengthen and shorten, and each card has places for four
+  season stamps. Your cards, stamps, notes and clock are kept in your browser, and are shared by its tabs.
 
 It's written in Stet, whose pages are experimental. It has been tried only in Chromium, and its sound
 needs https or localhost.
@@ -36,6 +37,7 @@ needs https or localhost.
 - "Wake me" dozes to five band minutes before that call, unless it's nearer, and brings the set into
   view. It tunes the set only if you have the station's card, and never switches it on.
 - The clock runs on during a doze, which is over in about three seconds at most, however long it is.
+  So you wake a band minute or two after the time that you dozed to.
 
 **Stamps.**
 - A card has a place for each season's stamp. A new card comes with the one for the time that's printed
@@ -50,14 +52,16 @@ needs https or localhost.
 **The picture and the globe.**
 - The needle stays in the middle of the picture until you zoom nearly all the way out. With "Show all",
   the band fills the picture and stays still, so a drag moves the needle.
-- A label on the globe moves round its pin to keep clear of the others, and is left out if there's no room.
+- A label on the globe moves round its pin to keep clear of the other labels and pins, and is left
+  out if there's no room.
 
 **Settled by the owner.**
 - A station is far if it's 4,000 km away or more. So Svalbard, at 3,112 km, can come through at noon.
 - The band follows the device's clock. If that's set back, the band repeats itself.
 - A fast whistle has one mark a row, so it may be dotted.
 - A save that can't be read starts afresh without a word. Cards come back from the spare logbook, unless
-  none has been earned since that was introduced.
+  none has been earned since that was introduced. Stamps have a spare too, and if a card is lost from
+  both logbooks, its stamps are back when it's earned again.
 
 ## The rules that it keeps
 
@@ -85,6 +89,16 @@ only tested.
   holds just a call sign and a time, so the register is what keeps its tune from changing in a later
   release. Also that no two tunes have the same shape, and that every station can be heard and its card
   earned.
+
+**The call that the handbook promises is clear, and no clear call comes sooner.**
+- Proved: the call that's found for a station is after the time that's asked about, the station can be
+  made out at every tick of its tune, and that's true of no call in between. The search gives up only if
+  there's no clear call for a year. Each day is in the right season, and a hurry that has taken three
+  seconds goes straight to its end.
+- Only tested: the dates as they're written; sunrise and dusk; that a tune's length is the time that its
+  notes take; that the handbook asks about the right time and sorts by the answer; its bars; and "Wake me".
+- Measured by hand: finding all twenty calls takes about 7 ms in April, when they're furthest off, and is
+  done once a call. The bars take about 4 ms, once a day.
 
 **A broadcast carries on while you're tuned away.** What a station sends is worked out from the time
 alone, so there's nothing that could pause.
@@ -131,26 +145,40 @@ the air. Even a tune that's played from the handbook goes through it.
 - Neither: if two tabs save a note in the same instant, one is lost, and is taken down again a tick later
   if it's still being played.
 
+**A stamp is earned only by a new card or a whole call, and is never lost.**
+- Proved: a call earns a stamp exactly when the card is held, lacks that season's, and every note was
+  taken down within that one call. That adds just that stamp, and takes none off any card. A new card,
+  from a station that has never given a stamp, has just the one for its printed time. The two copies of
+  the stamps, when joined, have every stamp that's in either and no other.
+- Only tested: that an old card has autumn's alone; that every station can give all four; that only a new
+  card is stamped as new; that nothing counts while the set is off, during a doze or under a practice
+  tune; the count out of 80; what the notepad, the handbook and the cards show; and that stamps outlast
+  a reload, another tab's save and a browser that's killed.
+
+**No label on the globe lies over another.** That's proved of the boxes that they're given, and only tested
+of the letters that are drawn in them.
+
 ## The code
 
 It's in site/src. The first five folders have the rules, and no vars or views.
 
 | Folder | What's in it |
 |-|-|
-| world | The clock, the earth and its sun, reception, and the stations |
-| broadcast | What each station sends, and `Air`, which is all that reaches the antenna in one tick |
+| world | The clock and the calendar, the earth and its sun, reception, and the stations |
+| broadcast | What each station sends, its next clear call, and `Air`, which is all that reaches the antenna in one tick |
 | receiver | Tuning, and turning the air into samples and into pixels |
-| logging | The notes that were taken down, and the cards |
-| globe | The land, whose coasts are rough and drawn by hand, and the projection |
+| logging | The notes that were taken down, the cards and their stamps |
+| globe | The land, whose coasts are rough and drawn by hand, the projection and the labels |
 | state | The page's vars, and what changes them |
 | views | What's on the screen |
 
 test/sound.mjs listens to the built page in Chromium, with the checks in test/in_page. Nothing else
 tests what reaches the loudspeaker, so run `--scripts` after a change to state/speaker.stet. It works in
 real time, and repeats a measurement that a busy machine may have spoiled, so it could miss a fault that
-comes and goes. test/crash.mjs earns a card, kills Chromium and looks for the card again.
+comes and goes. test/crash.mjs earns a card and two stamps, kills Chromium and looks for them again.
 
 The page uses Stet's look, icons, dialog, tabs, tooltips and shortcuts, extra/data_table,
 extra/gestures, and the buttons of extra/zoomable. It leaves out two parts that might have fitted.
 `Zoomable` enlarges a finished picture both ways, but the band zooms only in frequency and is repainted
-sharply. Toasts go away, but a wrong name has to stay on the notepad beside the tune.
+sharply. Toasts go away, but a wrong name has to stay on the notepad beside the tune, and a new stamp
+is announced there too.

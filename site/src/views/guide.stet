@@ -42,7 +42,7 @@ pub view Guide() {
     <section class="stack">
       <h2>"Season stamps"</h2>
       <p>
-        "Each card has places for four stamps, so there are 80 in all. A new card comes with the one for the season when you heard its tune, and a card from before the year turned has autumn's."
+        "Each card has places for four stamps, so there are 80 in all. A new card comes with the one for the season when you heard its tune, and a card from before there were stamps has autumn's."
       </p>
       <p>
         "For each of the others, hear every note of its tune within one call in that season. There's no need to name it again. The handbook and the notepad say who still owes this season's stamp, and “Skip the wait” takes you to the next clear call."
