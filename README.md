@@ -61,7 +61,7 @@ needs https or localhost.
 - A fast whistle has one mark a row, so it may be dotted.
 - A save that can't be read starts afresh without a word. Cards come back from the spare logbook, unless
   none has been earned since that was introduced. Stamps have a spare too, and if a card is lost from
-  both logbooks, its stamps are back when it's earned again.
+  both logbooks, the stamps that it earned are back with its next card.
 
 ## The rules that it keeps
 

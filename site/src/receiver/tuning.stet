@@ -10,7 +10,7 @@ pub const narrowest_span = 2 * reach_hz
 
 // The whole band is shown with this much to spare at each end, which leaves room for its labels.
 const margin_hz = 10_000
-pub const widest_span = highest_hz - lowest_hz + 2 * margin_hz
+const widest_span = highest_hz - lowest_hz + 2 * margin_hz
 
 pub type Hz = Int where lowest_hz <= it <= highest_hz
 pub type Span = Int where narrowest_span <= it <= widest_span
