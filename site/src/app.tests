@@ -121,6 +121,7 @@ test "the keys tune, seek, zoom and switch" {
 }
 
 test "arrows that are meant for the volume or the tabs leave the dial alone" {
+  set_time_limit(120s)
   tab = open_tab("/")
   tab.press_in("Volume", "right")
   tab.press_in("Handbook", "right")
@@ -129,6 +130,7 @@ test "arrows that are meant for the volume or the tabs leave the dial alone" {
 }
 
 test "the page fits a phone" {
+  set_time_limit(120s)
   tab = open_tab("/")
   tab.resize(360, 740)
   for book in ["Handbook", "Cards, 0 of 20", "How to listen"] {

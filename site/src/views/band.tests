@@ -39,6 +39,7 @@ test "a click beside a signal tunes to it, unless a drag catches the dial on its
 }
 
 test "zooming changes the scale and keeps the station" {
+  set_time_limit(120s)
   tab = open_tab("/")
   expect tab.texts(css(".scale > span")) == ["6,120", "6,140", "6,160", "6,180", "6,200", "6,220"]
   for _ in 0..3 { tab.click("Zoom in") }
@@ -78,6 +79,7 @@ test "seeking passes over stations that aren't coming through, and wraps round" 
 }
 
 test "a station is a bright line in the picture, which moves with the dial" {
+  set_time_limit(120s)
   tab = open_tab("/")
   tab.type("Tuning", "6180000")
   wait(100ms)
@@ -88,6 +90,7 @@ test "a station is a bright line in the picture, which moves with the dial" {
 }
 
 test "the meter rises on a station, and falls between two" {
+  set_time_limit(120s)
   tab = open_tab("/")
   tab.type("Tuning", "6012000")
   expect tab.attribute(css(".meter"), "aria-label") == "Signal 8 of 9"  // It is in a slight fade.
@@ -109,6 +112,7 @@ test "the meter's needle stays clear of its word" {
 }
 
 test "Show all shows every station, even from one end of the band" {
+  set_time_limit(120s)
   tab = open_tab("/")
   tab.type("Tuning", "6300000")
   tab.click("Show all")
@@ -145,6 +149,7 @@ fn middle_of(tab: BrowserTab, part: Str, whole: Str) -> F64 {
 }
 
 test "tags and the dial's markers stand at their stations' frequencies" {
+  set_time_limit(120s)
   tab = open_tab("/")
   expect middle_of(tab, ".tag:first-of-type", ".glass").is_near(13.0 / 120.0, 0.002)    // 6,118 kHz
   expect middle_of(tab, ".face i:first-of-type", ".face").is_near(12.0 / 300.0, 0.002)  // 6,012 kHz

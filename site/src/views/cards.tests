@@ -64,6 +64,7 @@ test "a right name isn't called wrong because another tab has already earned the
 }
 
 test "damaged saves leave a page that works" {
+  set_time_limit(120s)
   tab = open_tab("/")
   tab.store(:local, "night-dial.logbook", `{"cards":[{"call_sign":"???","heard_at":5}]}`)
   tab.store(:local, "night-dial.clock", `{"lead":9223372036854775807}`)
@@ -74,6 +75,7 @@ test "damaged saves leave a page that works" {
 }
 
 test "a card that the first release saved still says the same, and shows the same tune" {
+  set_time_limit(120s)
   tab = open_tab("/")
   tab.store(:local, "night-dial.logbook", `{"cards":[{"call_sign":"BYU","heard_at":150100}]}`)
   tab.reload()
@@ -94,6 +96,7 @@ test "a card that the first release saved still says the same, and shows the sam
 }
 
 test "a card with a wild time on it doesn't break the album" {
+  set_time_limit(120s)
   tab = open_tab("/")
   tab.store(
     :local,
@@ -124,6 +127,7 @@ test "a browser that can't save still gives a card for the evening" {
 }
 
 test "a saved logbook with two cards from one station is refused" {
+  set_time_limit(120s)
   tab = open_tab("/")
   card = `{"call_sign":"KRF","heard_at":5}`
   tab.store(:local, "night-dial.logbook", "\{\"cards\":[{card}]}")

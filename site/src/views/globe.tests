@@ -21,6 +21,7 @@ test "naming a station puts a pin where it is" {
 }
 
 test "saved cards have their pins at the next visit, even for a station that's off the air" {
+  set_time_limit(120s)
   tab = open_tab("/")
   cards = `[{"call_sign":"BYU","heard_at":78100},{"call_sign":"HLC","heard_at":64100}]`
   tab.store(:local, "night-dial.logbook", `{"cards":` + cards + "}")

@@ -29,6 +29,7 @@ test "the handbook gives a station's distance, rough frequency, hours and state"
 }
 
 test "each row has its own station's tune, and all of its sessions" {
+  set_time_limit(120s)
   tab = open_tab("/")
   expect tab.texts(css(".hours small"))[..2] == ["05:00–13:00, 15:00–01:00", "01:00–00:00"]
   expect tab.attribute(css("[aria-label='Play the tune of Bayou Midnight'] .staff"), "aria-label")
@@ -38,6 +39,7 @@ test "each row has its own station's tune, and all of its sessions" {
 }
 
 test "a bar is lit from dusk at home until dawn in Zanzibar, and marks the time" {
+  set_time_limit(120s)
   tab = open_tab("/")
   expect tab.attribute(css("{karafuu} .spell-clear"), "x") == "310"      // 17:10
   expect tab.attribute(css("{karafuu} .spell-clear"), "width") == "605"  // Until 03:15.

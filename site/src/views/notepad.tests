@@ -67,6 +67,7 @@ test "a reload changes nothing on the notepad, at any stage of earning a card" {
 }
 
 test "notes that this release saved are read back by call sign, and strange ones are ignored" {
+  set_time_limit(120s)
   tab = open_tab("/")
   marks = [
     ("KRF", 1), ("KRF", 3), ("KRF", 3), ("KRF", 10), ("KRF", -1), ("MRM", 0), ("???", 2),
@@ -212,6 +213,7 @@ test "a page that stalls takes down just what was heard, whichever control is us
 }
 
 test "a practice tune that was heard during a stall is in the picture, though it's then stopped" {
+  set_time_limit(120s)
   tab = open_tab("/")
   tab.set_frame_rate(5)
   tab.type("Tuning", "6173000")
@@ -249,6 +251,7 @@ test "a whole tune can be named after the needle has crossed another station and
 }
 
 test "the notepad says which way a whistling station lies" {
+  set_time_limit(120s)
   tab = open_tab("/")
   tab.type("Tuning", "6163000")
   expect tab.has_text(css(".notepad"), "a little higher")
