@@ -6,6 +6,7 @@ sound.
 
 - **Switch on, and drag the picture** to slide the band under the needle, or click a signal. Follow a
   whistle down until the set locks on. Scroll or pinch to zoom.
+- **Hold the dial,** or press H, to look at the neighbors without losing your station.
 - **Stay for a station's signature tune,** which comes every 40 seconds, and then say whose it is.
   That earns a card, which you can print, and a pin on the globe, which turns with a drag or the arrows.
   A whole tune waits for its name whenever you're between stations, even if its station has closed.
@@ -50,10 +51,25 @@ needs https or localhost.
   stamp is announced until the next call.
 
 **The picture and the globe.**
-- The needle stays in the middle of the picture until you zoom nearly all the way out. With "Show all",
-  the band fills the picture and stays still, so a drag moves the needle.
+- With the dial free, the needle stays in the middle of the picture until you zoom nearly all the way
+  out. With "Show all", the band fills the picture and stays still, so a drag moves the needle.
 - A label on the globe moves round its pin to keep clear of the other labels and pins, and is left
   out if there's no room.
+
+**Holding the dial.**
+- While the dial is held its frequency never changes, and a glide stops where it is. Looking around never
+  changes what you hear, or costs a note, a card or a stamp. The meter, the notepad and the globe stay
+  with the tuned station.
+- A drag or a sideways scroll then slides the picture, which stays where it's left and goes as far as it
+  would with the dial free. Zooming is about its middle, and the long scale's lit window follows it. With
+  "Show all", nothing slides.
+- Whatever is heard still appears in the picture. When any of the 4 kHz on each side of the needle is out
+  of view, all of that is shown in a strip, which lies over the picture's edge on the needle's side.
+- Letting go slides the picture back to the needle in under a second, at the same zoom. A press or a drag
+  during which the dial was held never tunes, even if the dial is let go before it ends.
+- A frequency button in the handbook lets go and tunes, and so does "Wake me" if you have the station's
+  card. Other dozes, practice tunes and the switch leave the dial held. Each tab has its own hold, which
+  isn't saved.
 
 **Settled by the owner.**
 - A station is far if it's 4,000 km away or more. So Svalbard, at 3,112 km, can come through at noon.
