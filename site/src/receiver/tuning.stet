@@ -16,9 +16,14 @@ pub type Hz = Int where lowest_hz <= it <= highest_hz
 pub type Span = Int where narrowest_span <= it <= widest_span
 pub type Width = Int where 1 <= it <= 4096
 
-pub data Tuning { hz: Hz, span: Span }
+pub data Tuning { hz: Hz, span: Span, is_held: Bool = false }
 
-pub fn Tuning.turn_to(edit self, hz: Int) { @hz = hz.clamp(lowest_hz, highest_hz) }
+pub fn Tuning.turn_to(edit self, hz: Int) {
+  claim if old @is_held { self == old self }
+  claim if not old @is_held and lowest_hz <= hz <= highest_hz { @hz == hz }
+
+  if not @is_held { @hz = hz.clamp(lowest_hz, highest_hz) }
+}
 
 // Slides the band to the right by a fraction of the picture's width.
 pub fn Tuning.slide(edit self, fraction: F64) {

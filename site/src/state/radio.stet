@@ -26,17 +26,29 @@ pub fn slide(fraction: F64) {
 
 pub fn zoom(scale: F64) { @dial.zoom(scale) }
 
+pub fn flip_hold() {
+  @heading = none
+  @dial.is_held = not @dial.is_held
+}
+
+pub fn let_go() { @dial.is_held = false }
+
+// A held dial doesn't set off, or it would move if it were let go before the glide was over.
+fn head_for(hz: Int?) {
+  if not @dial.is_held { @heading = hz }
+}
+
 // Glides to a frequency, or to a station if there's one close to it.
 pub fn settle_near(hz: Int, within_hz: Int) {
-  @heading = seeking.nearest(night.latest, hz, within_hz) else hz
+  head_for(seeking.nearest(night.latest, hz, within_hz) else hz)
 }
 
 pub fn seek_up() {
-  @heading = seeking.next_above(night.latest, @heading else @dial.hz)
+  head_for(seeking.next_above(night.latest, @heading else @dial.hz))
 }
 
 pub fn seek_down() {
-  @heading = seeking.next_below(night.latest, @heading else @dial.hz)
+  head_for(seeking.next_below(night.latest, @heading else @dial.hz))
 }
 
 // The dial slows as it arrives, so that the whistle can be heard falling.

@@ -1,4 +1,5 @@
 import test_tabs { BrowserTab, css, open_tab, wait }
+import ./helpers { is_held }
 
 with test_tabs
 
@@ -164,4 +165,85 @@ test "a station that has just opened is at the top of the picture, even after a 
   wait(100ms)
   expect tab.color_at(css(".waterfall"), x_at(tab, 0.5), 5.0).r > 200
   expect tab.color_at(css(".waterfall"), x_at(tab, 0.5), 300.0).r < 70
+}
+
+fn click_at(tab: BrowserTab, across: F64) {
+  point(tab, across)
+  tab.pointer_down()
+  tab.pointer_up()
+}
+
+fn open_switched_on() -> BrowserTab {
+  tab = open_tab("/")
+  tab.set_frame_rate(5)
+  tab.click("Switch on and listen")
+  tab
+}
+
+test "nothing tunes a held dial, either then or once it's let go" {
+  set_time_limit(120s)
+  tab = open_switched_on()
+  tuners = ["Previous station", "Next station", "Tuning"]
+  tab.click("Hold the dial")
+  expect is_held(tab) and tuners.all(it => tab.is_disabled(it))
+  click_at(tab, 76.0 / 120.0)  // The Moth Lantern.
+  for key in ["right", "shift+right", "left", "left", "shift+left"] { tab.press(key) }
+
+  // A test can't aim at a disabled control, so it aims at that part of the set.
+  set = tab.bounding_box(css(".set"))
+  for box in tuners.map(it => tab.bounding_box(it)) {
+    tab.point_at(css(".set"), box.x - set.x + 16.0, box.y - set.y + 16.0)
+    tab.pointer_down()
+    tab.pointer_up()
+  }
+
+  wait(400ms)
+  expect frequency(tab) == "6,165.0"
+  tab.click("Hold the dial")
+  wait(2s)
+  expect frequency(tab) == "6,165.0"
+  expect not is_held(tab) and not tuners.any(it => tab.is_disabled(it))
+  click_at(tab, 76.0 / 120.0)
+  wait(2s)
+  expect frequency(tab) == "6,181.0"
+}
+
+test "H stops a glide for good, and lets go again though it has disabled what had the focus" {
+  set_time_limit(120s)
+  tab = open_tab("/")
+  tab.press_in("Next station", "enter")
+  wait(200ms)
+  tab.press("h")
+  caught = frequency(tab)
+  expect is_held(tab) and "6,165.0" < caught < "6,181.0"
+  expect tab.has_text(css(".notepad"), "Let go of the dial, and click a bright thread")
+  wait(200ms)
+  tab.press("h")
+  wait(1s)
+  expect not is_held(tab) and frequency(tab) == caught
+  expect tab.has_text(css(".notepad"), "Click a bright thread")
+}
+
+test "H that's kept down counts as one press" {
+  set_time_limit(120s)
+  tab = open_tab("/")
+  tab.key_down("h")
+  tab.key_repeat("h")
+  tab.key_up("h")
+  expect is_held(tab)
+}
+
+test "the hold outlasts the switch and a practice tune, but not a reload, and is one tab's alone" {
+  set_time_limit(120s)
+  tab = open_switched_on()
+  tab.click("Hold the dial")
+  for button in ["Power", "Power", "Play the tune of Skerry Light", "Doze an hour"] {
+    tab.click(button)
+    wait(200ms)
+    expect is_held(tab)
+  }
+
+  expect not is_held(open_tab("/")) and is_held(tab)
+  tab.reload()
+  expect not is_held(tab)
 }

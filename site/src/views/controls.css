@@ -32,6 +32,8 @@
   --pointer: linear-gradient(#c2260c 0 0) center / 3px 100% no-repeat;
 }
 
+.whole-band input:disabled { cursor: not-allowed }
+
 .whole-band input::-webkit-slider-runnable-track { height: 100%; background: none }
 .whole-band input::-webkit-slider-thumb {
   appearance: none;
@@ -65,9 +67,11 @@
   border-top: 1px solid var(--edge);
 }
 
-.tuner { display: flex; align-items: center; justify-content: center; gap: 1rem }
+.tuner { display: grid; grid-template-columns: auto auto auto; place-items: center; justify-content: center; gap: 0.2rem 1rem }
 .frequency { color: var(--dim); white-space: nowrap }
 .frequency b { color: var(--amber); font: 2rem var(--mono); text-shadow: 0 0 18px #f0b55288 }
+.hold { grid-column: 2 }
+.hold[aria-pressed="true"] { background: var(--amber); color: var(--night); box-shadow: 0 0 14px #f0b55288 }
 
 .loudness { display: flex; align-items: center; justify-content: end; gap: 0.7rem; color: var(--dim) }
 .loudness input { width: 6.5rem }

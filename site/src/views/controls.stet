@@ -38,6 +38,7 @@ pub view WholeBand() {
       min={lowest_hz}
       max={highest_hz}
       step="100"
+      disabled={radio.dial.is_held}
       value={Int(radio.dial.hz)}
       on.input={radio.turn_to(value)}
       on.pointerup={radio.settle_near(radio.dial.hz, 3000)}
@@ -53,6 +54,7 @@ pub view Controls() {
         class="icon"
         aria-label="Previous station"
         data-tip="Previous station"
+        disabled={radio.dial.is_held}
         on.click={radio.seek_down()}
       >
         <Icon name={icons.chevrons_left}/>
@@ -62,9 +64,13 @@ pub view Controls() {
         class="icon"
         aria-label="Next station"
         data-tip="Next station"
+        disabled={radio.dial.is_held}
         on.click={radio.seek_up()}
       >
         <Icon name={icons.chevrons_right}/>
+      </button>
+      <button class="small hold" aria-pressed={radio.dial.is_held} on.click={radio.flip_hold()}>
+        <Icon name={if radio.dial.is_held { icons.lock } else { icons.lock_open }}/>"Hold the dial"
       </button>
     </div>
     <div class="loudness">

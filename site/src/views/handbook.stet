@@ -107,6 +107,7 @@ view Cell(id: StationId, entry: Entry, field: Str) {
 }
 
 fn tune_to(id: StationId) {
+  radio.let_go()
   radio.settle_near(stations[id].hz(), 0)
   Window.scroll_into_view("set")
 }
@@ -115,7 +116,10 @@ fn wake_for(id: StationId, call: Tick) {
   night.skip_to(planning.waking_time(call))
 
   // A glide would stop short if the tab were hidden during the doze.
-  if desk.log.has(id) { radio.turn_to(stations[id].hz()) }
+  if desk.log.has(id) {
+    radio.let_go()
+    radio.turn_to(stations[id].hz())
+  }
 
   // If the focus stayed, the page would scroll back to this row as it's sorted into its new place.
   Window.focus("set")

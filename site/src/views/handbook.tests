@@ -1,5 +1,5 @@
 import test_tabs { BrowserTab, css, open_tab, wait }
-import ./helpers { clock, hear_first_tune, on_night, open_at }
+import ./helpers { clock, hear_first_tune, is_held, on_night, open_at }
 
 with test_tabs
 
@@ -156,4 +156,31 @@ test "the set stays in view after Wake me, though the rows are then sorted again
     wait(6s)
     expect tab.bounding_box(css(".set")).y >= -1.0
   }
+}
+
+fn hold_with_moths_card() -> BrowserTab {
+  tab = open_at(on_night(1, 21, 14))
+  tab.store(:local, "night-dial.logbook", `{"cards":[{"call_sign":"MTH","heard_at":5}]}`)
+  tab.click("Switch on and listen")
+  tab.click("Hold the dial")
+  tab
+}
+
+test "Wake me lets go of the dial only for a station that has sent its card" {
+  set_time_limit(120s)
+  tab = hold_with_moths_card()
+  tab.click("Wake me for Radio Frangipani")
+  wait(3s)
+  expect clock(tab) == ["22 October, autumn", "Night 1", "04:36"]
+  expect is_held(tab) and tab.texts(css(".frequency b")) == ["6,165.0"]
+  tab.click("Wake me for The Moth Lantern")
+  expect not is_held(tab) and tab.texts(css(".frequency b")) == ["6,181.0"]
+}
+
+test "a frequency button lets go of the dial, and tunes it" {
+  set_time_limit(120s)
+  tab = hold_with_moths_card()
+  tab.click("Tune to The Moth Lantern")
+  wait(2s)
+  expect not is_held(tab) and tab.texts(css(".frequency b")) == ["6,181.0"]
 }

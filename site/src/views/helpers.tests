@@ -42,5 +42,7 @@ pub fn open_at(tick: Tick) -> BrowserTab {
 // The date and the season, the night, and the time.
 pub fn clock(tab: BrowserTab) -> List<Text> { tab.texts(css(".date, .clock > *")) }
 
+pub fn is_held(tab: BrowserTab) -> Bool { tab.attribute("Hold the dial", "aria-pressed") == "true" }
+
 // The seasons that are stamped on the cards in a part of the page.
 pub fn stamps_shown(tab: BrowserTab, part: Str) -> List<Text> { tab.texts(css("{part} .stamped")) }

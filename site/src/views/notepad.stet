@@ -55,7 +55,8 @@ view BetweenStations() {
   } else {
     <h2>"Between stations"</h2>
     <p>
-      "Click a bright thread to tune to it. Far stations come through only when it's dark all the way to them."
+      if radio.dial.is_held { "Let go of the dial, and click" } else { "Click" }
+      " a bright thread to tune to it. Far stations come through only when it's dark all the way to them."
     </p>
   }
 }
