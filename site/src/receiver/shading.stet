@@ -31,9 +31,11 @@ fn shade(brightness: F64) -> u8 { u8(brightness.to_int_clamped(0, 255)) }
 pub fn row(air: Air, tuning: Tuning, width: Width) -> List<u8> {
   claim result.size == width
 
-  // Every tone that's heard has a pixel that's well above the hiss.
-  claim every tone in hearing.tones(air, tuning.hz) {
-    tuning.column(tone.line.hz, width) is some(column) and result[column] >= brightest_hiss + 20
+  // Every tone that's heard has a pixel that's well above the hiss, unless it's left to a strip.
+  claim if tuning.strip() is none {
+    every tone in hearing.tones(air, tuning.hz) {
+      tuning.column(tone.line.hz, width) is some(column) and result[column] >= brightest_hiss + 20
+    }
   }
 
   start = Dice(air.tick).below(grain.size - width)
@@ -48,6 +50,15 @@ pub fn row(air: Air, tuning: Tuning, width: Width) -> List<u8> {
 
   if air.crash > 0.0 { add_crash(edit shades, air.crash) }
   shades
+}
+
+// No way of looking around hides a tone that's heard, since the strip then has its bright pixel.
+pub proof fn whatever_is_heard_is_bright(air: Air, tuning: Tuning, width: Width) {
+  spec shown = tuning.strip() else tuning
+  claim every tone in hearing.tones(air, tuning.hz) {
+    shown.column(tone.line.hz, width) is some(column)
+      and row(air, shown, width)[column] >= brightest_hiss + 20
+  }
 }
 
 fn add_glow(edit shades: [u8], column: Int, radius: Int, peak: u8) {

@@ -6,9 +6,10 @@ test "every tone that's heard is drawn brighter than any hiss" (
   width: Width,
 ) {
   now = Air.at(tick)
-  shades = row(now, dial, width)
+  shown = dial.strip() else dial
+  shades = row(now, shown, width)
   for tone in hearing.tones(now, dial.hz) {
-    expect dial.column(tone.line.hz, width) is some(column) and shades[column] > brightest_hiss
+    expect shown.column(tone.line.hz, width) is some(column) and shades[column] > brightest_hiss
   }
 }
 

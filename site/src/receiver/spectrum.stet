@@ -19,10 +19,12 @@ pub fn levels(air: Air, tuning: Tuning, width: Width) -> List<Int> {
   row
 }
 
-// Every tone that's heard lights its column of the picture, at any zoom and on any screen.
+// Every tone that's heard lights its column of the picture, or of the strip if there is one,
+// wherever the listener is looking, at any zoom and on any screen.
 pub proof fn whatever_is_heard_is_seen(air: Air, tuning: Tuning, width: Width) {
+  spec shown = tuning.strip() else tuning
   claim every tone in hearing.tones(air, tuning.hz) {
-    tuning.column(tone.line.hz, width) is some(column)
-      and levels(air, tuning, width)[column] >= faintest
+    shown.column(tone.line.hz, width) is some(column)
+      and levels(air, shown, width)[column] >= faintest
   }
 }

@@ -28,10 +28,13 @@ pub fn zoom(scale: F64) { @dial.zoom(scale) }
 
 pub fn flip_hold() {
   @heading = none
-  @dial.is_held = not @dial.is_held
+  if @dial.is_held { let_go() } else { @dial.is_held = true }
 }
 
-pub fn let_go() { @dial.is_held = false }
+pub fn let_go() {
+  @dial.is_held = false
+  @dial.aside = 0
+}
 
 // A held dial doesn't set off, or it would move if it were let go before the glide was over.
 fn head_for(hz: Int?) {

@@ -50,3 +50,17 @@
 }
 
 .needle.locked { --needle: var(--green) }
+
+/* Its rows are level with the picture's, and its top hides the scale, which isn't its own. */
+.strip {
+  position: absolute;
+  inset: 0 auto 0 0;
+  display: grid;
+  grid-template: inherit;
+  width: clamp(3.6rem, 10%, 7rem);
+  background: var(--panel);
+  box-shadow: 0 0 0 2px var(--amber), 0 0 16px 6px #000;
+}
+
+.strip.above { inset: 0 0 0 auto }
+.strip b { padding-top: 0.7rem; color: var(--amber); font: 0.75rem var(--mono); text-align: center }

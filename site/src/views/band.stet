@@ -2,7 +2,7 @@
 import extra/gestures
 import extra/zoomable/buttons { Buttons }
 import ../broadcast/air { highest_hz, lowest_hz }
-import ../receiver/tuning { reach_hz }
+import ../receiver/tuning { Tuning, reach_hz }
 import ../state/radio
 import ./tags { Tags }
 import ./waterfall { Waterfall }
@@ -49,7 +49,8 @@ pub view Band() {
     } else {
       @gesture = :drag
 
-      // With all of the band in view there's nothing to slide, so the needle follows the pointer.
+      // With all of the band in view there's nothing to slide, so a free needle follows the
+      // pointer.
       radio.slide((if radio.dial.shows_all() { -motion.dx } else { motion.dx }) / event.width)
     }
   }
@@ -75,12 +76,8 @@ pub view Band() {
       <Waterfall/>
       <div class="beyond" style.left="0" style.width="{percent(lowest_hz)}%"></div>
       <div class="beyond" style.left="{percent(highest_hz)}%" style.right="0"></div>
-      <div
-        class="needle"
-        class.locked={radio.locked is not none}
-        style.left="{percent(radio.dial.hz)}%"
-        style.width="{200.0 * F64(reach_hz) / F64(radio.dial.span)}%"
-      ></div>
+      <Needle dial={radio.dial}/>
+      if radio.dial.strip() is some(dial) { <Strip dial={dial}/> }
     </div>
     <Welcome/>
     <Buttons
@@ -88,6 +85,24 @@ pub view Band() {
       can_zoom_out={not radio.dial.shows_all()}
       on.zoom={radio.zoom(value)}
     />
+  </div>
+}
+
+view Needle(dial: Tuning) {
+  <div
+    class="needle"
+    class.locked={radio.locked is not none}
+    style.left="{(dial.across(dial.hz) * 100.0).round_to(2)}%"
+    style.width="{200.0 * F64(reach_hz) / F64(dial.span)}%"
+  ></div>
+}
+
+// What's being heard, at the edge where it left the picture.
+view Strip(dial: Tuning) {
+  <div class="strip" class.above={radio.dial.across(dial.hz) > 0.5}>
+    <b>{tuning.khz_text(dial.hz)}</b>
+    <Waterfall is_strip={true}/>
+    <Needle dial={dial}/>
   </div>
 }
 

@@ -247,3 +247,113 @@ test "the hold outlasts the switch and a practice tune, but not a reload, and is
   tab.reload()
   expect not is_held(tab)
 }
+
+fn drag(tab: BrowserTab, from: F64, to: F64) {
+  point(tab, from)
+  tab.pointer_down()
+  point(tab, to)
+  tab.pointer_up()
+}
+
+// The lit window has these ends, in kHz, and the picture's scale and needle agree with it.
+fn expect_view(tab: BrowserTab, low: F64, high: F64, needle: F64) {
+  (lit, face) = (tab.bounding_box(css(".window")), tab.bounding_box(css(".face")))
+  expect (6000.0 + 300.0 * (lit.x - face.x) / face.width).is_near(low, 0.2)
+  expect (300.0 * lit.width / face.width).is_near(high - low, 0.2)
+  mark = tab.texts(css(".scale > span"))[0].replace(",", "").to_float() else panic("it's a number")
+  expect middle_of(tab, ".scale > span:first-of-type", ".glass")
+    .is_near((mark - low) / (high - low), 0.002)
+  expect middle_of(tab, ".glass > .needle", ".glass").is_near(needle, 0.002)
+}
+
+test "a drag slides a held picture and its needle, and letting go brings them back" {
+  set_time_limit(120s)
+  tab = open_switched_on()
+  tab.click("Hold the dial")
+  drag(tab, 0.75, 0.5)
+  wait(2s)
+  expect_view(tab, 6135.0, 6255.0, 0.25)
+  expect frequency(tab) == "6,165.0" and tab.count(css(".strip")) == 0
+  expect tab.color_at(css(".waterfall"), x_at(tab, 0.125), 200.0).r > 200  // Meridian Standard.
+  tab.click("Hold the dial")
+  wait(1400ms)
+  expect_view(tab, 6105.0, 6225.0, 0.5)
+  expect frequency(tab) == "6,165.0"
+  drag(tab, 0.75, 0.5)
+  expect frequency(tab) == "6,195.0"
+}
+
+test "a held picture zooms about its middle, and keeps that zoom when it's let go" {
+  set_time_limit(120s)
+  tab = open_switched_on()
+  tab.press("h")
+  drag(tab, 0.5, 5.0 / 12.0)
+  tab.click("Zoom in")
+  expect_view(tab, 6145.0, 6205.0, 1.0 / 3.0)
+  tab.press("h")
+  wait(1400ms)
+  expect_view(tab, 6135.0, 6195.0, 0.5)
+  expect frequency(tab) == "6,165.0"
+}
+
+test "a sideways scroll slides a held picture, and the wheel, a pinch and the keys zoom about its middle" {
+  set_time_limit(120s)
+  tab = open_switched_on()
+  tab.press("h")
+  tab.scroll_by(css(".glass"), x_at(tab, 16.0 / 120.0), 0.0)
+  expect_view(tab, 6121.0, 6241.0, 44.0 / 120.0)
+  tab.finger_down(css(".glass"), 200.0, 100.0, finger: 1)
+  tab.finger_down(css(".glass"), 300.0, 100.0, finger: 2)
+  tab.finger_move(css(".glass"), 400.0, 100.0, finger: 2)
+  tab.finger_up(finger: 2)
+  tab.finger_up(finger: 1)
+  expect_view(tab, 6151.0, 6211.0, 14.0 / 60.0)
+  tab.press("o")
+  expect_view(tab, 6121.0, 6241.0, 44.0 / 120.0)
+  point(tab, 0.9)
+  tab.scroll_by(css(".glass"), 0.0, -100.0)
+  expect tab.bounding_box(css(".window")).width < tab.bounding_box(css(".face")).width * 0.38
+  expect middle_of(tab, ".window", ".face").is_near(181.0 / 300.0, 0.002)
+  expect frequency(tab) == "6,165.0"
+}
+
+test "with the dial held and all of the band shown, a drag moves nothing" {
+  set_time_limit(120s)
+  tab = open_switched_on()
+  tab.click("Hold the dial")
+  tab.click("Show all")
+  for to in [0.9, 0.1] {
+    drag(tab, 0.5, to)
+    wait(1s)
+    expect middle_of(tab, ".scale > span:first-of-type", ".glass").is_near(10.0 / 320.0, 0.002)
+    expect middle_of(tab, ".needle", ".glass").is_near(175.0 / 320.0, 0.002)
+    expect frequency(tab) == "6,165.0"
+  }
+}
+
+test "a station that's slid out of the picture stays in a strip on that side, and on the other instruments" {
+  set_time_limit(120s)
+  (from, to, end) = each((0.95, 0.05, 6300.0), (0.05, 0.95, 6000.0))
+  tab = open_switched_on()
+  tab.type("Tuning", "6150000")  // Meridian Standard.
+  tab.click("Hold the dial")
+  instruments = (tab.attribute(css(".meter"), "aria-label"), tab.texts(css(".notepad")))
+  route = tab.attribute(css(".route.tuned"), "d")
+  for _ in 0..2 { drag(tab, from, to) }
+  expect (tab.attribute(css(".meter"), "aria-label"), tab.texts(css(".notepad"))) == instruments
+  expect tab.attribute(css(".route.tuned"), "d") == route
+  expect middle_of(tab, ".glass > .needle", ".glass").is_near(0.5 + (6150.0 - end) / 120.0, 0.002)
+  expect middle_of(tab, ".strip", ".glass").is_near(to, 0.01)
+  expect tab.texts(css(".strip")) == ["6,150.0"]
+  wait(400ms)
+  width = tab.bounding_box(css(".strip")).width
+  for y in [5.0, 200.0] {
+    expect tab.color_at(css(".strip canvas"), width / 2.0, y).r > 200
+    expect tab.color_at(css(".strip canvas"), 3.0, y).r < 70
+  }
+
+  tab.click("Hold the dial")
+  wait(1400ms)
+  expect_view(tab, 6090.0, 6210.0, 0.5)
+  expect tab.count(css(".strip")) == 0
+}
