@@ -1,7 +1,7 @@
 // The set's controls.
 import ../receiver/hearing
 import ../receiver/seeking
-import ../receiver/tuning { Tuning }
+import ../receiver/tuning { Aside, Tuning }
 import ./night
 
 const glide_ms = 900.0
@@ -28,9 +28,10 @@ pub fn zoom(scale: F64) { @dial.zoom(scale) }
 
 pub fn flip_hold() {
   @heading = none
-  if @dial.is_held { let_go() } else { @dial.is_held = true }
+  @dial.is_held = not @dial.is_held
 }
 
+// For tuning somewhere else, so the picture doesn't stop to slide back.
 pub fn let_go() {
   @dial.is_held = false
   @dial.aside = 0
@@ -63,9 +64,23 @@ task glide {
   began = await Window.next_frame()
   var left = 1.0
   while left > 0.0 {
-    left = max(0.0, 1.0 - (await Window.next_frame() - began) / glide_ms)
-    @dial.turn_to(goal - (distance * left.powi(3)).to_int_clamped())
+    left = still_to_glide(await Window.next_frame() - began)
+    @dial.turn_to(goal - (distance * left).to_int_clamped())
   }
 
   @heading = none
 }
+
+task slide_back_to_needle {
+  run while not @dial.is_held and @dial.aside != 0
+
+  distance = F64(@dial.aside)
+  began = await Window.next_frame()
+  loop {
+    left = still_to_glide(await Window.next_frame() - began)
+    @dial.aside = Aside((distance * left).to_int_clamped())
+  }
+}
+
+// The part of the way that's left, from 1 down to 0.
+fn still_to_glide(after_ms: F64) -> F64 { max(0.0, 1.0 - after_ms / glide_ms).powi(3) }

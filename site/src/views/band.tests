@@ -1,5 +1,5 @@
 import test_tabs { BrowserTab, css, open_tab, wait }
-import ./helpers { is_held }
+import ./helpers { is_held, middle_of }
 
 with test_tabs
 
@@ -142,11 +142,6 @@ test "Show all fills the picture with the band, and then a click or a drag moves
   wait(2s)
   expect frequency(tab) == "6,181.0"
   expect middle_of(tab, ".needle", ".glass").is_near(191.0 / 320.0, 0.002)
-}
-
-fn middle_of(tab: BrowserTab, part: Str, whole: Str) -> F64 {
-  (inner, outer) = (tab.bounding_box(css(part)), tab.bounding_box(css(whole)))
-  (inner.x + inner.width / 2.0 - outer.x) / outer.width
 }
 
 test "tags and the dial's markers stand at their stations' frequencies" {
@@ -356,4 +351,22 @@ test "a station that's slid out of the picture stays in a strip on that side, an
   wait(1400ms)
   expect_view(tab, 6090.0, 6210.0, 0.5)
   expect tab.count(css(".strip")) == 0
+}
+
+test "the picture slides back gradually, and stays where it is if the dial is held again" {
+  set_time_limit(120s)
+  tab = open_tab("/")
+  tab.press("h")
+  drag(tab, 0.7, 0.3)
+  tab.press("h")
+  wait(200ms)
+  tab.press("h")
+  caught = middle_of(tab, ".needle", ".glass")
+  expect 0.2 < caught < 0.4
+  wait(1s)
+  expect middle_of(tab, ".needle", ".glass") == caught
+  tab.press("h")
+  wait(1s)
+  expect_view(tab, 6105.0, 6225.0, 0.5)
+  expect tab.value("Tuning") == "6165000"
 }

@@ -1,5 +1,5 @@
 import test_tabs { BrowserTab, css, open_tab, wait }
-import ./helpers { clock, hear_first_tune, is_held, on_night, open_at }
+import ./helpers { clock, hear_first_tune, is_held, middle_of, on_night, open_at }
 
 with test_tabs
 
@@ -163,7 +163,13 @@ fn hold_with_moths_card() -> BrowserTab {
   tab.store(:local, "night-dial.logbook", `{"cards":[{"call_sign":"MTH","heard_at":5}]}`)
   tab.click("Switch on and listen")
   tab.click("Hold the dial")
+  tab.scroll_by(css(".glass"), -200.0, 0.0)
+  expect not is_needle_in_middle(tab)
   tab
+}
+
+fn is_needle_in_middle(tab: BrowserTab) -> Bool {
+  middle_of(tab, ".needle", ".glass").is_near(0.5, 0.002)
 }
 
 test "Wake me lets go of the dial only for a station that has sent its card" {
@@ -175,6 +181,7 @@ test "Wake me lets go of the dial only for a station that has sent its card" {
   expect is_held(tab) and tab.texts(css(".frequency b")) == ["6,165.0"]
   tab.click("Wake me for The Moth Lantern")
   expect not is_held(tab) and tab.texts(css(".frequency b")) == ["6,181.0"]
+  expect is_needle_in_middle(tab)
 }
 
 test "a frequency button lets go of the dial, and tunes it" {
@@ -183,4 +190,5 @@ test "a frequency button lets go of the dial, and tunes it" {
   tab.click("Tune to The Moth Lantern")
   wait(2s)
   expect not is_held(tab) and tab.texts(css(".frequency b")) == ["6,181.0"]
+  expect is_needle_in_middle(tab)
 }

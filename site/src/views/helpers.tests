@@ -42,6 +42,11 @@ pub fn open_at(tick: Tick) -> BrowserTab {
 // The date and the season, the night, and the time.
 pub fn clock(tab: BrowserTab) -> List<Text> { tab.texts(css(".date, .clock > *")) }
 
+pub fn middle_of(tab: BrowserTab, part: Str, whole: Str) -> F64 {
+  (inner, outer) = (tab.bounding_box(css(part)), tab.bounding_box(css(whole)))
+  (inner.x + inner.width / 2.0 - outer.x) / outer.width
+}
+
 pub fn is_held(tab: BrowserTab) -> Bool { tab.attribute("Hold the dial", "aria-pressed") == "true" }
 
 // The seasons that are stamped on the cards in a part of the page.
