@@ -35,18 +35,23 @@ pub view Band() {
   var pointers = gestures.Pointers.new()
   var gesture = Gesture.press
 
+  // Letting go mustn't retune, so what's left of a gesture on a held dial doesn't turn a free one.
+  var is_only_looking = false
+
   fn press(event: PointerEvent) {
     @gesture = if @pointers.count() == 0 { :press } else { :pinch }
+    if @gesture == :press { @is_only_looking = radio.dial.is_held }
     if event.button == 0 { @pointers.press(event) }
   }
 
   fn move(event: PointerEvent) {
     motion = @pointers.move(event) else return
+    if radio.dial.is_held { @is_only_looking = true }
 
     // Fingers never pinch evenly or lift together, so a pinch that panned would lose the station.
     if @gesture == :pinch {
       radio.zoom(motion.scale)
-    } else {
+    } else if radio.dial.is_held or not @is_only_looking {
       @gesture = :drag
 
       // With all of the band in view there's nothing to slide, so a free needle follows the
@@ -56,7 +61,9 @@ pub view Band() {
   }
 
   fn lift(event: PointerEvent) {
-    if @pointers.lift(event) {
+    is_click = @pointers.lift(event)
+    if @is_only_looking { return }
+    if is_click {
       settle_near(event.x / event.width, click_slack / event.width)
     } else if @gesture == :drag {
       settle_near(radio.dial.across(radio.dial.hz), drag_slack / event.width)

@@ -370,3 +370,22 @@ test "the picture slides back gradually, and stays where it is if the dial is he
   expect_view(tab, 6105.0, 6225.0, 0.5)
   expect tab.value("Tuning") == "6165000"
 }
+
+type Touch = press | drag | drag_begun_free
+
+test "letting go before a press or a drag has ended doesn't retune" {
+  set_time_limit(120s)
+  touch = each(Touch.press, Touch.drag, Touch.drag_begun_free)
+  tab = open_switched_on()
+  tab.type("Tuning", "6165400")  // The end of a drag would settle on 6,165.0 from here.
+  if touch != :drag_begun_free { tab.press("h") }
+  point(tab, 0.63)
+  tab.pointer_down()
+  if touch == :drag_begun_free { tab.press("h") }
+  if touch != :press { point(tab, 0.5) }
+  tab.press("h")
+  if touch != :press { point(tab, 0.4) }
+  tab.pointer_up()
+  wait(1400ms)
+  expect not is_held(tab) and frequency(tab) == "6,165.4"
+}
