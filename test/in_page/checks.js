@@ -95,6 +95,25 @@ const checks = {
     await until("the whistle again", () => pitchOf(heard(1)[0]), (hz) => hz === 1500);
   },
 
+  async "plays on unchanged while the dial is held and the picture is moved"() {
+    control("Power").click();
+    await hearWhistle(1000);
+    control("Hold the dial").click();
+    scrollSideways(2000);
+    await until("the needle to leave the picture", () => document.querySelector(".strip"));
+
+    async function pitchesWhileLooking() {
+      for (let step = 0; step < 30; step++) {
+        scrollSideways(step % 2 ? 100 : -100);
+        if (step % 5 === 0) control(step % 10 ? "Zoom out" : "Zoom in").click();
+        await sleep(tickMs);
+      }
+      return heard(25).map(pitchOf);
+    }
+
+    await until("the same whistle throughout", pitchesWhileLooking, (all) => all.every((it) => it === 1000));
+  },
+
   async "follows the volume control, down to silence and back"() {
     control("Power").click();
     await hearWhistle(1000);

@@ -73,6 +73,11 @@ function zoomRightIn() {
   for (let i = 0; i < 8; i++) control("Zoom in").click();
 }
 
+function scrollSideways(deltaX) {
+  const event = new WheelEvent("wheel", { deltaX, bubbles: true, cancelable: true });
+  document.querySelector(".glass").dispatchEvent(event);
+}
+
 // The pitch that each of the picture's top rows shows, newest first, once it's zoomed right in.
 // A tone is a pair of lines, one on each side of the needle.
 function pitchesShown(rowCount) {

@@ -389,3 +389,17 @@ test "letting go before a press or a drag has ended doesn't retune" {
   wait(1400ms)
   expect not is_held(tab) and frequency(tab) == "6,165.4"
 }
+
+test "holding, looking around and letting go don't interrupt a practice tune" {
+  set_time_limit(120s)
+  tab = open_switched_on()
+  tune = "Play the tune of Radio Karafuu"
+  tab.click(tune)
+  tab.press("h")
+  drag(tab, 0.9, 0.1)
+  for key in ["i", "right", "h"] { tab.press(key) }
+  wait(1400ms)
+  expect tab.attribute(tune, "aria-pressed") == "true"
+  tab.press("right")
+  expect tab.attribute(tune, "aria-pressed") == "false"
+}
