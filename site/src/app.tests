@@ -159,3 +159,11 @@ test "random use breaks nothing" {
   tab.set_frame_rate(5)
   tab.run_random_steps(40)
 }
+
+test "How to listen explains holding the dial, and lists its key" {
+  set_time_limit(120s)
+  tab = open_tab("/")
+  tab.click("How to listen")
+  expect tab.texts(css(".guide h2")).has("Holding the dial")
+  expect tab.has_text(css(".guide dl"), "Hold the dial, or let it go")
+}

@@ -11,6 +11,15 @@ pub view Guide() {
       <p>"Zoom in on anything odd. Two stations draw pictures."</p>
     </section>
     <section class="stack">
+      <h2>"Holding the dial"</h2>
+      <p>
+        "Press “Hold the dial”, or H, and no stray touch can retune the set. Drag or scroll sideways to bring a neighbor to the middle, and zoom in on it. You still hear your own station, and if it leaves the picture, a strip at the edge keeps it in sight."
+      </p>
+      <p>
+        "Press again to let go, and the picture slides back to the needle. A frequency in the handbook lets go and tunes, and so does “Wake me” if you have the station's card."
+      </p>
+    </section>
+    <section class="stack">
       <h2>"Following the dark"</h2>
       <p>
         "A station over 4,000 km away needs darkness all along its path, so try the east at dusk and the west before dawn. Daylight soaks up the bottom of the band most, and at night the top skips over nearby listeners."
