@@ -61,15 +61,20 @@ needs https or localhost.
   changes what you hear, or costs a note, a card or a stamp. The meter, the notepad and the globe stay
   with the tuned station.
 - A drag or a sideways scroll then slides the picture, which stays where it's left and goes as far as it
-  would with the dial free. Zooming is about its middle, and the long scale's lit window follows it. With
-  "Show all", nothing slides.
+  would with the dial free. Zooming is about its middle, until it's so wide that the band's end pushes it
+  along. The long scale's lit window follows the picture. With "Show all", nothing slides.
 - Whatever is heard still appears in the picture. When any of the 4 kHz on each side of the needle is out
   of view, all of that is shown in a strip, which lies over the picture's edge on the needle's side.
-- Letting go slides the picture back to the needle in under a second, at the same zoom. A press or a drag
-  during which the dial was held never tunes, even if the dial is let go before it ends.
+- Letting go slides the picture back to the needle in about a second, at the same zoom. A touch that began
+  or moved while the dial was held never tunes, even if the dial is let go before it ends.
 - A frequency button in the handbook lets go and tunes, and so does "Wake me" if you have the station's
   card. Other dozes, practice tunes and the switch leave the dial held. Each tab has its own hold, which
   isn't saved.
+
+**Open for the owner.** The ticket for holding the dial lets the needle leave the picture, and the spec says
+that whatever is heard appears there. The strip keeps both, but covers about a tenth of the picture, or a
+fifth on a phone. The other way would be to stop the picture at the needle, which would rule out a close
+look at a neighbor.
 
 **Settled by the owner.**
 - A station is far if it's 4,000 km away or more. So Svalbard, at 3,112 km, can come through at noon.
@@ -130,18 +135,28 @@ alone, so there's nothing that could pause.
 the air. Even a tune that's played from the handbook goes through it.
 - Proved: the set hears every wave from 290 to under 4,000 Hz from the needle, and each tone's pitch is
   that distance, to within 250 Hz.
-- Proved: for the same air and tuning, each tone that the set hears has a pixel in the picture's row
-  that's shaded above the limit for hiss, at any zoom and width. In each tick, the synthesizer releases
-  every voice that isn't one of those tones. Whenever it's told the picture's time, it comes to within a
-  sixth of a second of that. The sound then waits about 80 ms in a queue, plus the loudspeaker's own delay.
-- Only tested: that hiss keeps to its limit, that a brighter shade never gets a darker color, that static
-  shows too, and that the samples have those tones and no others. A whistle that moves glides from one
-  row's mark to the next. At either end of the band, the hatching can hide one of a practice tune's two
-  mirrored halves.
+- Proved: for the same air and tuning, each tone that the set hears has a pixel that's shaded above the
+  limit for hiss, at any zoom and width, and wherever the picture has been slid. It's in the strip's row
+  if there is a strip, and otherwise in the picture's. A picture that hasn't left the needle has no strip.
+- Proved: in each tick, the synthesizer releases every voice that isn't one of those tones. Whenever it's
+  told the picture's time, it comes to within a sixth of a second of that. The sound then waits about
+  80 ms in a queue, plus the loudspeaker's own delay.
+- Only tested: that the page draws the strip, and on which side; that hiss keeps to its limit, that a
+  brighter shade never gets a darker color, that static shows too, and that the samples have those tones
+  and no others. A whistle that moves glides from one row's mark to the next. At either end of the band,
+  the hatching can hide one of a practice tune's two mirrored halves.
 - Only tested, by listening to the built page: that the loudspeaker plays what the canvas shows, to
   within about a quarter of a second, even after tuning away, dozing or switching off; that it plays a
   tune from the handbook; that it follows the volume control and the switch; and that it's hushed
   during a doze.
+
+**A held dial's frequency never changes, and looking around costs nothing.**
+- Proved: turning, sliding and zooming leave a held dial held, and at its frequency. A free dial turns to
+  any frequency in the band that it's given. The picture's middle stays in the band, and zooming a held
+  picture doesn't move it, unless the picture is widened to over 200 kHz.
+- Only tested: that the page's controls and glides change the frequency in no other way; how far a drag
+  slides the picture; letting go, and what does; and that the sound, the notes, the cards and the stamps
+  are the same while you look around.
 
 **Identifying a station by its tune earns a card and a pin.**
 - Proved: listening takes a note down exactly when it's that note's moment in a call, from a readable
