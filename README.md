@@ -137,7 +137,7 @@ the air. Even a tune that's played from the handbook goes through it.
   that distance, to within 250 Hz.
 - Proved: for the same air and tuning, each tone that the set hears has a pixel that's shaded above the
   limit for hiss, at any zoom and width, and wherever the picture has been slid. It's in the strip's row
-  if there is a strip, and otherwise in the picture's. A picture that hasn't left the needle has no strip.
+  if there is a strip, and otherwise in the picture's. There's no strip until a held picture is moved.
 - Proved: in each tick, the synthesizer releases every voice that isn't one of those tones. Whenever it's
   told the picture's time, it comes to within a sixth of a second of that. The sound then waits about
   80 ms in a queue, plus the loudspeaker's own delay.
