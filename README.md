@@ -86,17 +86,20 @@ look at a neighbor.
 
 ## The rules that it keeps
 
-Each proof is about calls that return, and only the doze's says that a call can't panic. They all stop
-short of the folders state and views, so what the page passes to a rule, and does with its answer, is
-only tested.
+The proofs are of the rules alone. What the page passes to a rule, and what it does with the answer, is
+only tested. The proofs don't rule out a panic, except in setting the clock for a doze.
+
+Some of the rules below need the page to keep up with the clock. If it falls over two seconds behind, it
+skips what it missed, as in a doze, and takes down none of those notes. On a slow device, dragging the
+picture can be enough to do that. REVIEWS.md has this and the other known bugs.
 
 **Reception is decided from frequency, distance and daylight along the path.**
 - Proved: a station that's 4,000 km away or more has no strength while the sun is up at any of the 25
   points taken along its path, and can always be made out if it's on the air and they're all fully dark.
   In the formula for a signal's losses, more daylight never helps the lower half of the band, and in
   full daylight a higher frequency is never worse.
-- Proved: the air records each station's strength for that very tick. A station's outlook is "Coming
-  through" exactly when it can be made out.
+- Proved: each station's strength is worked out afresh for every tick, which is a 25th of a second. Its
+  outlook is "Coming through" exactly when it can be made out.
 - Only tested: the distances, the paths, the sun's position and the light during twilight; that the sun
   is down between those 25 points; the strength at which a station can be made out; the top of the band
   skipping over near listeners at night; that a signal's level in the air follows its strength, and that
@@ -114,37 +117,38 @@ only tested.
 **The call that the handbook promises is clear, and no clear call comes sooner.**
 - Proved: the call that's found for a station is after the time that's asked about, the station can be
   made out at every tick of its tune, and that's true of no call in between. The search gives up only if
-  there's no clear call for a year. Each day is in the right season, and a hurry that has taken three
+  there's no clear call for a year. Each day is in the right season, and a doze that has taken three
   seconds goes straight to its end.
 - Only tested: the dates as they're written; sunrise and dusk; that a tune's length is the time that its
-  notes take; that the handbook asks about the right time and sorts by the answer; its bars; and "Wake me".
+  notes take; that the handbook asks about the right time and sorts by the answer; its bars; and that
+  "Wake me" and "Skip the wait" wake you in time. "Skip the wait" may not, if it's pressed during a doze.
 - Measured by hand: finding all twenty calls takes about 7 ms in April, when they're furthest off, and is
   done once a call. The bars take about 4 ms, once a day.
 
 **A broadcast carries on while you're tuned away.** What a station sends is worked out from the time
 alone, so there's nothing that could pause.
-- Proved: beginning a tick of sound moves the synthesizer's count on by one, wherever the needle is. The
-  ticks that are chosen for the picture never run ahead of the clock, and none is skipped unless the page
-  is over two seconds behind. A doze never turns the clock back, and goes as far as it's asked to, up to
-  a limit of over a thousand years.
+- Proved: the sound moves on a tick at a time, wherever the needle is. The picture never runs ahead of the
+  clock, and skips nothing unless the page is over two seconds behind. A doze never turns the clock back,
+  and goes as far as it's asked to, up to a limit of over a thousand years.
 - Only tested: that the air has what each station is sending just then, that a set that tunes away and
   back hears the same notes as one that stayed, and that the clock carries on while the page is hidden
-  or closed.
+  or closed. A browser that's killed can forget its latest dozes.
 
 **Whatever is heard also appears in the picture.** Both are made from one list of the radio waves in
 the air. Even a tune that's played from the handbook goes through it.
 - Proved: the set hears every wave from 290 to under 4,000 Hz from the needle, and each tone's pitch is
   that distance, to within 250 Hz.
-- Proved: for the same air and tuning, each tone that the set hears has a pixel that's shaded above the
-  limit for hiss, at any zoom and width, and wherever the picture has been slid. It's in the strip's row
-  if there is a strip, and otherwise in the picture's. There's no strip until a held picture is moved.
-- Proved: in each tick, the synthesizer releases every voice that isn't one of those tones. Whenever it's
-  told the picture's time, it comes to within a sixth of a second of that. The sound then waits about
-  80 ms in a queue, plus the loudspeaker's own delay.
-- Only tested: that the page draws the strip, and on which side; that hiss keeps to its limit, that a
-  brighter shade never gets a darker color, that static shows too, and that the samples have those tones
-  and no others. A whistle that moves glides from one row's mark to the next. At either end of the band,
-  the hatching can hide one of a practice tune's two mirrored halves.
+- Proved: each of those tones has a pixel that's brighter than the limit for hiss, in the picture or in
+  its strip, at any zoom and width, and wherever the picture has been slid. A picture that hasn't been
+  slid away from the needle needs no strip.
+- Proved: in each tick, every other tone is told to die away. Whenever the synthesizer is given the
+  picture's time, it comes to within a sixth of a second of that.
+- Only tested: that a tone's pixel is at its frequency on the scale; that the page draws the strip, and on
+  which side; that hiss keeps to its limit, that a brighter shade never gets a darker color, that static
+  shows too, and that the sound has those tones, loud enough to hear, and no others.
+- Exceptions: the sound waits about 80 ms in a queue, plus the loudspeaker's own delay. A whistle that
+  moves glides from one row's mark to the next. At either end of the band, the hatching can hide one of a
+  practice tune's two mirrored halves.
 - Only tested, by listening to the built page: that the loudspeaker plays what the canvas shows, to
   within about a quarter of a second, even after tuning away, dozing or switching off; that it plays a
   tune from the handbook; that it follows the volume control and the switch; and that it's hushed
@@ -156,28 +160,30 @@ the air. Even a tune that's played from the handbook goes through it.
   picture doesn't move it, unless the picture is widened to over 200 kHz.
 - Only tested: that the page's controls and glides change the frequency in no other way; how far a drag
   slides the picture; letting go, and what does; and that the sound, the notes, the cards and the stamps
-  are the same while you look around.
+  are the same while you look around, on a device that keeps up.
 
 **Identifying a station by its tune earns a card and a pin.**
 - Proved: listening takes a note down exactly when it's that note's moment in a call, from a readable
-  station under the needle, and never loses one. Tearing up a tune loses all of it and nothing else.
+  station under the needle, and never loses one. Tearing up a tune, as a wrong name does, loses all of it
+  and nothing else.
 - Proved: for as long as any whole tune has no card, one of them is chosen for naming between stations.
-  The right name is always among the choices. A report earns a card exactly when the whole tune was taken
-  down, the name is right, and that station hasn't sent one. The card has that station's call sign and
-  the report's time. No report loses or alters a card.
+  The right name is always among the choices. Naming a tune earns a card exactly when all of it was taken
+  down, the name is right, and that station hasn't sent one. The card has that station's call sign. No
+  answer, right or wrong, loses or alters a card.
 - Proved: the logbook and its spare, when joined, have a card from each station that's in either, and no
   card that's in neither.
 - Only tested: which note belongs to which moment; that nothing is taken down while the set is off,
   during a doze or under a practice tune; that a late page goes by the controls as they stood at the
-  time; that a wrong name is answered; what a card says, and that it prints by itself; where its pin
-  goes; that notes and cards are saved; and that a card outlasts a browser that's killed.
+  time; that a wrong name is answered; what a card says, including when its tune was heard, and that it
+  prints by itself; where its pin goes; that notes and cards are saved; and that a card outlasts a browser
+  that's killed.
 - Checked at run time: a saved logbook with two cards from one station, or a saved clock that's out of
   range, is refused as it's read, and the page starts that one afresh.
 - Neither: if two tabs save a note in the same instant, one is lost, and is taken down again a tick later
   if it's still being played.
 
 **A stamp is earned only by a new card or a whole call, and is never lost.**
-- Proved: a call earns a stamp exactly when the card is held, lacks that season's, and every note was
+- Proved: a call earns a stamp exactly when you have the card, it lacks that season's, and every note was
   taken down within that one call. That adds just that stamp, and takes none off any card. A new card,
   from a station that has never given a stamp, has just the one for its printed time. The two copies of
   the stamps, when joined, have every stamp that's in either and no other.
@@ -186,8 +192,9 @@ the air. Even a tune that's played from the handbook goes through it.
   tune; the count out of 80; what the notepad, the handbook and the cards show; and that stamps outlast
   a reload, another tab's save and a browser that's killed.
 
-**No label on the globe lies over another.** That's proved of the boxes that they're given, and only tested
-of the letters that are drawn in them.
+**No label on the globe lies over another.** That's proved of the boxes that they're given. It's only
+tested that the letters fit those boxes, that labels keep off the pins, and that a label is shown when
+there's room for it.
 
 ## The code
 
