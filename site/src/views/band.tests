@@ -1,9 +1,7 @@
 import test_tabs { BrowserTab, css, open_tab, wait }
-import ./helpers { is_held, middle_of }
+import ./helpers { frequency, is_held, middle_of }
 
 with test_tabs
-
-fn frequency(tab: BrowserTab) -> Text { tab.texts(css(".frequency b")).join("") }
 
 // The x of a point that's this far across the picture, which at first shows 6,105 to 6,225 kHz.
 fn x_at(tab: BrowserTab, across: F64) -> F64 { tab.bounding_box(css(".glass")).width * across }

@@ -1,5 +1,5 @@
 import json
-import test_tabs { BrowserTab, css, open_tab, wait }
+import test_tabs { BrowserTab, css, open_blank_tab, open_tab, wait }
 import ../world/pace { Setting }
 import ../world/ticks { Tick }
 
@@ -51,3 +51,16 @@ pub fn is_held(tab: BrowserTab) -> Bool { tab.attribute("Hold the dial", "aria-p
 
 // The seasons that are stamped on the cards in a part of the page.
 pub fn stamps_shown(tab: BrowserTab, part: Str) -> List<Text> { tab.texts(css("{part} .stamped")) }
+
+pub fn frequency(tab: BrowserTab) -> Text { tab.texts(css(".frequency b")).join("") }
+
+// A first visit on a phone, with the set on.
+pub fn open_on_phone() -> BrowserTab {
+  tab = open_blank_tab()
+  tab.add_touch_screen()
+  tab.resize(390, 800)
+  tab.visit("/")
+  tab.set_frame_rate(5)
+  tab.click("Switch on and listen")
+  tab
+}
