@@ -63,3 +63,98 @@ test "a finger's tap or sideways drag tunes, however short the drag" {
   wait(2s)
   expect not has_scrolled(tab) and frequency(tab) == tuned
 }
+
+fn settings(tab: BrowserTab) -> List<Text> {
+  [frequency(tab), tab.value("Tuning"), tab.value("Volume")]
+}
+
+// Any turn of the dial stops a practice tune, even one that's undone before anybody looks.
+const tune = "Play the tune of Radio Marram"
+
+// The parts of the set that a finger can move, and a point in each.
+const parts = [
+  (picture, 150.0, 150.0),
+  (long_scale, 150.0, 25.0),
+  ("[aria-label=Volume]", 20.0, 8.0),
+]
+
+fn open_with_practice_tune() -> BrowserTab {
+  tab = open_on_phone()
+  tab.click(tune)
+  tab
+}
+
+fn scroll_to_top(tab: BrowserTab) {
+  tab.focus("Doze an hour")
+  tab.scroll_by(css(".dozes"), 0.0, -500.0)
+  expect not has_scrolled(tab)
+}
+
+test "no scroll moves any control for a moment, wherever it begins and however it leans" {
+  set_time_limit(240s)
+  (part, x, y) = parts[each(0..parts.size)]
+  tab = open_with_practice_tune()
+  before = settings(tab)
+  for (wobble, right) in [(0.0, -95.0), (-9.0, -5.0), (9.0, 0.0), (0.0, 40.0), (6.0, 90.0)] {
+    scroll_to_top(tab)
+    tab.finger_down(css(part), x, y)
+    tab.finger_move(css(part), x + wobble, y)
+    expect settings(tab) == before
+    tab.finger_move(css(part), x + right, y - 100.0)
+    expect settings(tab) == before
+    tab.finger_up()
+    wait(200ms)
+    expect has_scrolled(tab) and settings(tab) == before
+  }
+
+  expect tab.attribute(tune, "aria-pressed") == "true"
+}
+
+test "no pinch moves any control for a moment, wherever its fingers land" {
+  set_time_limit(240s)
+  places = parts[..] + [(".masthead", 100.0, 10.0)]
+  ((first, x, y), slid) = (places[each(0..places.size)], each(-19.0, 0.0))
+  tab = open_with_practice_tune()
+  before = settings(tab)
+  for (second, left, top) in places {
+    scroll_to_top(tab)
+    tab.finger_down(css(first), x, y, finger: 1)
+    tab.finger_move(css(first), x + slid, y, finger: 1)
+    tab.finger_down(css(second), left + 60.0, top, finger: 2)
+    expect settings(tab) == before
+    tab.finger_move(css(second), left + 120.0, top, finger: 2)
+    tab.finger_move(css(first), x + 3.0 * slid, y, finger: 1)
+    tab.finger_up(finger: 2)
+    tab.finger_up(finger: 1)
+    wait(200ms)
+    expect settings(tab) == before
+  }
+
+  expect tab.attribute(tune, "aria-pressed") == "true"
+}
+
+test "a drag that the browser takes over is undone" {
+  set_time_limit(120s)
+  (part, x, y) = parts[each(0..parts.size)]
+  tab = open_on_phone()
+  before = settings(tab)
+  tab.finger_down(css(part), x, y)
+  tab.finger_move(css(part), x + 30.0, y)
+  expect settings(tab) != before
+  tab.cancel_touch()
+  wait(1s)
+  expect settings(tab) == before
+}
+
+test "a scroll doesn't stop a glide, or keep the keys from working a slider" {
+  set_time_limit(120s)
+  (part, x, y) = parts[each(0..parts.size)]
+  tab = open_on_phone()
+  tab.click("Next station")
+  wait(200ms)
+  swipe(tab, part, x, y, 15.0, 100.0)
+  wait(2s)
+  expect has_scrolled(tab) and frequency(tab) == "6,181.0"
+  for slider in ["Tuning", "Volume"] { tab.press_in(slider, "home") }
+  expect settings(tab) == ["6,000.0", "6000000", "0"]
+}
