@@ -56,6 +56,11 @@ needs https or localhost.
 - A label on the globe moves round its pin to keep clear of the other labels and pins, and is left
   out if there's no room.
 
+**Fingers and double presses.**
+- A finger works the picture, the long scale or the volume once it has gone 20 px sideways, and further
+  sideways than up or down, or else as it lifts from a tap or a shorter drag. If it scrolls the page first,
+  or a second finger lands anywhere, it changes nothing. A drag that the browser takes over is undone.
+
 **Holding the dial.**
 - While the dial is held its frequency never changes, and a glide stops where it is. Looking around never
   changes what you hear, or costs a note, a card or a stamp. The meter, the notepad and the globe stay

@@ -4,6 +4,7 @@ import ./state/desk
 import ./state/keys
 import ./state/night
 import ./state/speaker
+import ./state/touch
 import ./views/band { Band }
 import ./views/cards { CardInHand }
 import ./views/controls { Controls, WholeBand }
@@ -47,7 +48,7 @@ fn catch_up() {
 }
 
 view Page() {
-  <div class="page dark" on.keydown={keys.press(event)}>
+  <div class="page dark" on.keydown={keys.press(event)} on.pointerdown={touch.count_fingers(event)}>
     <Masthead/>
     <main class="desk">
       <section id="set" class="set" aria-label="The radio" tabindex="-1">

@@ -4,6 +4,7 @@ import extra/zoomable/buttons { Buttons }
 import ../broadcast/air { highest_hz, lowest_hz }
 import ../receiver/tuning { Tuning, reach_hz }
 import ../state/radio
+import ../state/touch
 import ./tags { Tags }
 import ./waterfall { Waterfall }
 import ./welcome { Welcome }
@@ -34,6 +35,11 @@ fn percent(hz: Int) -> F64 {
 pub view Band() {
   var pointers = gestures.Pointers.new()
   var gesture = Gesture.press
+  live stroke = touch.stroke()
+  var hz_at_press = 0
+
+  // The pixels that the band has yet to slide, while a drag may still be a scroll or a pinch.
+  var held_back = 0.0
 
   // Letting go mustn't retune, so what's left of a gesture on a held dial doesn't turn a free one.
   var is_only_looking = false
@@ -42,10 +48,13 @@ pub view Band() {
     @gesture = if @pointers.count() == 0 { :press } else { :pinch }
     if @gesture == :press { @is_only_looking = radio.dial.is_held }
     if event.button == 0 { @pointers.press(event) }
+    @stroke.press(event)
+    (@hz_at_press, @held_back) = (radio.dial.hz, 0.0)
   }
 
   fn move(event: PointerEvent) {
     motion = @pointers.move(event) else return
+    @stroke.move(event)
     if radio.dial.is_held { @is_only_looking = true }
 
     // Fingers never pinch evenly or lift together, so a pinch that panned would lose the station.
@@ -53,21 +62,32 @@ pub view Band() {
       radio.zoom(motion.scale)
     } else if radio.dial.is_held or not @is_only_looking {
       @gesture = :drag
-
-      // With all of the band in view there's nothing to slide, so a free needle follows the
-      // pointer.
-      radio.slide((if radio.dial.shows_all() { -motion.dx } else { motion.dx }) / event.width)
+      @held_back += motion.dx
+      if radio.dial.is_held or @stroke.works_control { slide(event.width) }
     }
+  }
+
+  // With all of the band in view there's nothing to slide, so a free needle follows the pointer.
+  fn slide(width: F64) {
+    radio.slide((if radio.dial.shows_all() { -@held_back } else { @held_back }) / width)
+    @held_back = 0.0
   }
 
   fn lift(event: PointerEvent) {
     is_click = @pointers.lift(event)
-    if @is_only_looking { return }
+    if not @stroke.lift(event) or @is_only_looking { return }
     if is_click {
       settle_near(event.x / event.width, click_slack / event.width)
     } else if @gesture == :drag {
+      if @held_back != 0.0 { slide(event.width) }
       settle_near(radio.dial.across(radio.dial.hz), drag_slack / event.width)
     }
+  }
+
+  // The browser has taken the touch over, so it wasn't a drag after all.
+  fn cancel(event: PointerEvent) {
+    @pointers.cancel(event)
+    if @stroke.end() and not @is_only_looking { radio.turn_to(@hz_at_press) }
   }
 
   <div class="band">
@@ -76,7 +96,7 @@ pub view Band() {
       on.pointerdown={press(event)}
       on.pointermove={move(event)}
       on.pointerup={lift(event)}
-      on.pointercancel={@pointers.cancel(event)}
+      on.pointercancel={cancel(event)}
       on.wheel.prevent={turn_wheel(event)}
     >
       <Scale/>

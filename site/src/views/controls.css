@@ -58,6 +58,8 @@
   box-shadow: none;
 }
 
+.slider { display: contents }
+
 .controls {
   display: grid;
   grid-template-columns: 1fr auto 1fr;

@@ -7,6 +7,7 @@ import ../state/keys
 import ../state/night
 import ../state/radio
 import ../state/speaker
+import ../state/touch
 import ../world/stations { stations }
 
 fn percent(hz: Int) -> F64 {
@@ -31,17 +32,16 @@ pub view WholeBand() {
         ></i>
       }
     </div>
-    <input
-      type="range"
+    <Slider
       aria-label="Tuning"
       aria-valuetext="{tuning.khz_text(radio.dial.hz)} kilohertz"
       min={lowest_hz}
       max={highest_hz}
       step="100"
       disabled={radio.dial.is_held}
-      value={Int(radio.dial.hz)}
-      on.input={radio.turn_to(value)}
-      on.pointerup={radio.settle_near(radio.dial.hz, 3000)}
+      position={radio.dial.hz}
+      on.slide={radio.turn_to(value)}
+      on.release={radio.settle_near(radio.dial.hz, 3000)}
     />
   </div>
 }
@@ -75,14 +75,13 @@ pub view Controls() {
     </div>
     <div class="loudness">
       <Icon name={icons.volume_2}/>
-      <input
-        type="range"
+      <Slider
         aria-label="Volume"
         min="0"
         max="100"
-        value={speaker.volume}
+        position={speaker.volume}
         on.keydown={keys.keep_arrows(event)}
-        on.input={speaker.set_volume(value)}
+        on.slide={speaker.set_volume(value)}
       />
       <button
         class="icon power"
@@ -95,6 +94,51 @@ pub view Controls() {
       </button>
     </div>
   </div>
+}
+
+// The browser's slider jumps to a finger as it lands. This one waits to see what the finger does.
+view Slider(position: Int, on.slide: Int, on.release, ...input) {
+  live stroke = touch.stroke()
+  var position_at_press = 0
+  var held_back: Int? = none
+
+  // The browser slides for as long as a finger is down, even one that has no pointer.
+  var is_touched = false
+
+  fn press(event: PointerEvent) {
+    @stroke.press(event)
+    (@position_at_press, @held_back) = (position, none)
+  }
+
+  fn pass_on() {
+    if @held_back.take() is some(next) { on.slide(next) }
+  }
+
+  // An element that heard both the press and the moves would take the mouse from the thumb.
+  <span class="slider" on.pointerdown={press(event)}>
+    <input
+      type="range"
+      value={position}
+      on.input={
+        @held_back = value
+        if @stroke.works_control or not @is_touched { pass_on() }
+      }
+      on.pointermove={
+        @stroke.move(event)
+        if @stroke.works_control { pass_on() }
+      }
+      on.pointerup={
+        if not @stroke.lift(event) { return }
+        pass_on()
+        on.release()
+      }
+      on.pointercancel={if @stroke.end() { on.slide(@position_at_press) }}
+      on.touchstart={@is_touched = true}
+      on.touchend={@is_touched = false}
+      on.touchcancel={@is_touched = false}
+      ...
+    />
+  </span>
 }
 
 view Meter() {

@@ -95,7 +95,7 @@ test "no scroll moves any control for a moment, wherever it begins and however i
   (part, x, y) = parts[each(0..parts.size)]
   tab = open_with_practice_tune()
   before = settings(tab)
-  for (wobble, right) in [(0.0, -95.0), (-9.0, -5.0), (9.0, 0.0), (0.0, 40.0), (6.0, 90.0)] {
+  for (wobble, right) in [(0.0, -95.0), (-9.0, -5.0), (9.0, 0.0), (4.0, 60.0), (0.0, 95.0)] {
     scroll_to_top(tab)
     tab.finger_down(css(part), x, y)
     tab.finger_move(css(part), x + wobble, y)
