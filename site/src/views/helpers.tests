@@ -64,3 +64,15 @@ pub fn open_on_phone() -> BrowserTab {
   tab.click("Switch on and listen")
   tab
 }
+
+// Opens the page with the set on, and with old cards from the first night.
+pub fn open_with_cards(tick: Tick, call_signs: [Str]) -> BrowserTab {
+  tab = open_at(tick)
+  tab.set_frame_rate(1)
+  cards = call_signs.map(sign => "\{\"call_sign\":\"{sign}\",\"heard_at\":64090}")
+  tab.store(:local, "night-dial.logbook", "\{\"cards\":[{cards.join(",")}]}")
+  tab.click("Switch on and listen")
+  tab
+}
+
+pub fn news(tab: BrowserTab) -> List<Text> { tab.texts(css(".notepad [role=status] p")) }

@@ -1,7 +1,7 @@
 import test_tabs { BrowserTab, css, open_tab, wait }
 import ../world/ticks { Tick }
 import ./helpers {
-  clock, hear_first_tune, is_held, on_night, open_at, put_clock_forward, reopen_at, stamps_shown,
+  clock, hear_first_tune, is_held, news, on_night, open_at, open_with_cards, put_clock_forward, reopen_at, stamps_shown,
 }
 
 with test_tabs
@@ -58,18 +58,6 @@ test "a card that another tab earned before there were stamps isn't stamped as n
   tab.click("It's Radio Karafuu")
   expect stamps_shown(tab, "dialog") == ["Autumn"]
 }
-
-// Opens the page with the set on, and with old cards from the first night.
-fn open_with_cards(tick: Tick, call_signs: [Str]) -> BrowserTab {
-  tab = open_at(tick)
-  tab.set_frame_rate(1)
-  cards = call_signs.map(sign => "\{\"call_sign\":\"{sign}\",\"heard_at\":64090}")
-  tab.store(:local, "night-dial.logbook", "\{\"cards\":[{cards.join(",")}]}")
-  tab.click("Switch on and listen")
-  tab
-}
-
-fn news(tab: BrowserTab) -> List<Text> { tab.texts(css(".notepad [role=status] p")) }
 
 fn advice(tab: BrowserTab) -> Text { tab.texts(css(".notepad .advice")).join("") }
 
