@@ -79,3 +79,49 @@ test "a double tap on Wake me earns the stamp, and a tap a second later tunes as
     expect frequency(tab) > "6,200.0"
   }
 }
+
+fn controls(tab: BrowserTab) -> List<Text?> {
+  [
+    frequency(tab),
+    tab.value("Volume"),
+    tab.attribute("Power", "aria-pressed"),
+    tab.attribute("Hold the dial", "aria-pressed"),
+    tab.texts(css(".scale > span")).join(" "),
+  ]
+}
+
+test "a second press does nothing, whatever part of the set has come under it, and however long it is" {
+  set_time_limit(240s)
+  is_phone = each(false, true)
+  button =
+    each("Tune to The Moth Lantern", "Wake me for The Moth Lantern", "Wake me for Skerry Light")
+  tab = open_with_moths_card(is_phone)
+  if not is_phone { tab.resize(1280, 640) }  // In this, any of those rows can reach the top.
+  tab.type("Tuning", "6181000")
+  wanted = controls(tab)
+  top = tab.bounding_box(css(".set")).y
+  heights = tab.bounding_boxes(css(".whole-band, .glass, .band button, .frequency, .power"))
+    .map(box => (box.y + box.height / 2.0 - top).to_int_clamped())
+  for height in Set.of(heights) {
+    if button.contains("Moth") { tab.type("Tuning", "6165000") }
+    (x, y) = bring_to(tab, button, F64(height))
+    click_at(tab, (x, y), is_phone)
+    clock = tab.stored(:local, "night-dial.clock")
+    wait(490ms)
+    press_at(tab, (x - 10.0, y + 5.0), is_phone)
+    wait(200ms)
+    lift(tab, is_phone)
+    wait(1s)
+    expect controls(tab) == wanted and tab.stored(:local, "night-dial.clock") == clock
+  }
+}
+
+test "a press somewhere else works at once" {
+  set_time_limit(120s)
+  tab = open_with_moths_card(false)
+  (x, y) = bring_to(tab, "Tune to The Moth Lantern", 400.0)
+  click_at(tab, (x, y), false)
+  click_at(tab, (x + 60.0, y), false)
+  wait(2s)
+  expect frequency(tab) > "6,190.0"
+}
