@@ -60,6 +60,7 @@ needs https or localhost.
 - A finger works the picture, the long scale or the volume once it has gone 20 px sideways, and further
   sideways than up or down, or else as it lifts from a tap or a shorter drag. If it scrolls the page first,
   or a second finger lands anywhere, it changes nothing. A drag that the browser takes over is undone.
+- For half a second after a frequency button or "Wake me", a press within 32 px of that spot does nothing.
 
 **Holding the dial.**
 - While the dial is held its frequency never changes, and a glide stops where it is. Looking around never

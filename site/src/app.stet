@@ -8,6 +8,7 @@ import ./state/touch
 import ./views/band { Band }
 import ./views/cards { CardInHand }
 import ./views/controls { Controls, WholeBand }
+import ./views/double_press { Cover }
 import ./views/globe { Globe }
 import ./views/masthead { Masthead }
 import ./views/notepad { Notepad }
@@ -58,6 +59,7 @@ view Page() {
     </main>
     <Shelf/>
     <CardInHand/>
+    <Cover/>
     <tooltips.Tooltips/>
   </div>
 }

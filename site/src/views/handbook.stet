@@ -10,6 +10,7 @@ import ../world/forecast
 import ../world/station { Outlook }
 import ../world/stations { StationId, station_ids, stations }
 import ../world/ticks { Tick }
+import ./double_press
 import ./play_button { PlayButton }
 
 // The handbook gives a frequency only to within this, until the station has been identified.
@@ -83,7 +84,7 @@ view Cell(id: StationId, entry: Entry, field: Str) {
     "khz" if desk.log.has(id) => <button
       class="small"
       aria-label="Tune to {entry.name}"
-      on.click={tune_to(id)}
+      on.click={tune_to(id, event)}
     >
       {entry.khz.with_commas()}
     </button>
@@ -95,7 +96,7 @@ view Cell(id: StationId, entry: Entry, field: Str) {
       call = entry.next_call else return
       <div class="next-call">
         <time><small>"{calendar.date_text(call)} "</small>{ticks.clock_text(call)}</time>
-        <button class="small" aria-label="Wake me for {entry.name}" on.click={wake_for(id, call)}>
+        <button class="small" aria-label="Wake me for {entry.name}" on.click={wake_for(id, call, event)}>
           "Wake me"
         </button>
       </div>
@@ -106,13 +107,18 @@ view Cell(id: StationId, entry: Entry, field: Str) {
   }
 }
 
-fn tune_to(id: StationId) {
-  radio.let_go()
-  radio.settle_near(stations[id].hz(), 0)
+fn show_set(click: PointerEvent) {
+  double_press.cover_spot(click)
   Window.scroll_into_view("set")
 }
 
-fn wake_for(id: StationId, call: Tick) {
+fn tune_to(id: StationId, click: PointerEvent) {
+  radio.let_go()
+  radio.settle_near(stations[id].hz(), 0)
+  show_set(click)
+}
+
+fn wake_for(id: StationId, call: Tick, click: PointerEvent) {
   night.skip_to(planning.waking_time(call))
 
   // A glide would stop short if the tab were hidden during the doze.
@@ -123,7 +129,7 @@ fn wake_for(id: StationId, call: Tick) {
 
   // If the focus stayed, the page would scroll back to this row as it's sorted into its new place.
   Window.focus("set")
-  Window.scroll_into_view("set")
+  show_set(click)
 }
 
 // A mark under the bar for each hour, which is longer for every sixth.
