@@ -1,6 +1,7 @@
 import widgets/tooltips
 import ./broadcast/rehearsal { air_with }
 import ./state/desk
+import ./state/device { DeviceClock, RealClock }
 import ./state/keys
 import ./state/night
 import ./state/speaker
@@ -15,6 +16,8 @@ import ./views/notepad { Notepad }
 import ./views/shelf { Shelf }
 import ./world/ticks
 
+with DeviceClock = RealClock {}
+
 // How the controls have stood since the page last caught up with the clock.
 var standing = speaker.setup
 
@@ -22,7 +25,7 @@ var standing = speaker.setup
 task keep_time {
   night.begin()
   loop {
-    await sleep(Duration.from_ms(ticks.tick_ms - Clock.now().ms().floor_mod(ticks.tick_ms)))
+    await sleep(Duration.from_ms(ticks.tick_ms - device.now().ms().floor_mod(ticks.tick_ms)))
     catch_up()
   }
 }

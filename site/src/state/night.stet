@@ -5,10 +5,11 @@ import ../broadcast/calls
 import ../world/calendar
 import ../world/pace { Setting }
 import ../world/ticks { Tick }
+import ./device
 
 pub const history_size = 360
 
-var first_setting = Setting(Clock.now())
+var first_setting = Setting(device.now())
 live setting = storage.slot("night-dial.clock", @first_setting)
 
 // The oldest comes first.
@@ -32,7 +33,7 @@ pub live season = calendar.season_of(@now)
 pub live latest = @history.last() else Frozen.of(Air { tick: 0 })
 pub live now = @latest.tick
 
-pub fn due() -> Tick { @setting.value.tick_at(Clock.now()) }
+pub fn due() -> Tick { @setting.value.tick_at(device.now()) }
 
 // Fills the picture with what was in the air just before the page was opened.
 pub fn begin() {
@@ -43,7 +44,7 @@ pub fn begin() {
 
 // This starts from the newest saved setting, since a frozen tab may have missed another's doze.
 pub fn skip_to(tick: Tick) {
-  moment = Clock.now()
+  moment = device.now()
   @setting.change(it => it.skip_to(tick, moment))
 }
 

@@ -1,5 +1,6 @@
 import json
 import test_tabs { BrowserTab, css, open_blank_tab, open_tab, wait }
+import ../state/device { DeviceClock }
 import ../world/pace { Setting }
 import ../world/ticks { Tick }
 
@@ -13,7 +14,14 @@ pub fn hear_first_tune() -> BrowserTab {
   tab
 }
 
-// Changes the saved clock as another tab would, which leaves this one behind until its next tick.
+// Adding to `lost` stalls the page for that long, which leaves it behind until its next tick.
+pub data StallingClock { lost: Duration = 0s }
+
+pub StallingClock is DeviceClock {
+  fn reading(self, real: Moment) -> Moment { real + @lost }
+}
+
+// Changes the saved clock as another tab's doze would.
 pub fn put_clock_forward(tab: BrowserTab, tick_count: Int, is_heard: Bool = true) {
   saved = tab.stored(:local, "night-dial.clock") else panic("the clock is saved")
   setting = json.try_decode<Setting>(saved) else panic("the clock can be read")

@@ -1,5 +1,6 @@
 import test_tabs { BrowserTab, becomes_true, css, open_tab, role, wait }
-import ./helpers { hear_first_tune, put_clock_forward }
+import ../state/device { DeviceClock }
+import ./helpers { StallingClock, hear_first_tune, put_clock_forward }
 
 with test_tabs
 
@@ -151,25 +152,27 @@ test "a listener who wakes partway through a tune has missed its first notes" {
   expect notes_shown(tab) == 1
 }
 
-test "ticks that a late page missed while the set was off aren't taken down afterward" {
+test "ticks that a late page missed while the set was off aren't taken down afterward"
+    with DeviceClock = StallingClock {} {
   set_time_limit(120s)
   tab = open_tab("/")
   tab.set_frame_rate(5)
   wait(12s)
-  put_clock_forward(tab, 30)  // This brings it to the fourth note.
+  DeviceClock.lost += 1200ms  // This brings it to the fourth note.
   tab.click("Switch on and listen")
   wait(200ms)
   expect notes_shown(tab) == 1
 }
 
-test "ticks that a late page missed while it was tuned away aren't taken down afterward" {
+test "ticks that a late page missed while it was tuned away aren't taken down afterward"
+    with DeviceClock = StallingClock {} {
   set_time_limit(120s)
   tab = open_tab("/")
   tab.set_frame_rate(5)
   tab.click("Switch on and listen")
   tab.type("Tuning", "6173000")
   wait(12s)
-  put_clock_forward(tab, 30)  // This brings it to the fourth note.
+  DeviceClock.lost += 1200ms  // This brings it to the fourth note.
   tab.type("Tuning", "6165000")
   wait(200ms)
   expect notes_shown(tab) == 1
@@ -187,7 +190,8 @@ fn toggle(tab: BrowserTab, control: Control) {
   }
 }
 
-test "a page that stalls takes down just what was heard, whichever control is used and when" {
+test "a page that stalls takes down just what was heard, whichever control is used and when"
+    with DeviceClock = StallingClock {} {
   set_time_limit(240s)
   control = each(Control.switch, Control.dial, Control.practice)
   (hears_at_first, stalls_first) = (each(false, true), each(false, true))
@@ -201,7 +205,7 @@ test "a page that stalls takes down just what was heard, whichever control is us
 
   // The stall covers three whole notes, and ends in the fourth.
   if not stalls_first { toggle(tab, control) }
-  put_clock_forward(tab, 40)
+  DeviceClock.lost += 1600ms
   if stalls_first { toggle(tab, control) }
   wait(80ms)
 
@@ -212,13 +216,14 @@ test "a page that stalls takes down just what was heard, whichever control is us
   expect notes_shown(tab) == if hears_during_stall { 4 } else if hears_at_first { 0 } else { 1 }
 }
 
-test "a practice tune that was heard during a stall is in the picture, though it's then stopped" {
+test "a practice tune that was heard during a stall is in the picture, though it's then stopped"
+    with DeviceClock = StallingClock {} {
   set_time_limit(120s)
   tab = open_tab("/")
   tab.set_frame_rate(5)
   tab.type("Tuning", "6173000")
   tab.click("Play the tune of Radio Marram")
-  put_clock_forward(tab, 40)
+  DeviceClock.lost += 1600ms
   tab.click("Play the tune of Radio Marram")
   wait(400ms)
   middle = tab.bounding_box(css(".waterfall")).width / 2.0
@@ -334,13 +339,14 @@ test "nothing is taken down under a practice tune, which stops when the dial is 
   expect advice(tab) == "That's its signature tune. Stay tuned while it's taken down…"
 }
 
-test "a practice tune drowns out its first tick too, if the page has missed a few" {
+test "a practice tune drowns out its first tick too, if the page has missed a few"
+    with DeviceClock = StallingClock {} {
   set_time_limit(120s)
   tab = open_tab("/")
   tab.set_frame_rate(5)
   tab.click("Switch on and listen")
   wait(11920ms)
-  put_clock_forward(tab, 2)  // This brings it to the first tick of the call.
+  DeviceClock.lost += 80ms  // This brings it to the first tick of the call.
   tab.click("Play the tune of Radio Marram")
   wait(1s)
   expect advice(tab) == "Your practice oscillator is drowning it out."
