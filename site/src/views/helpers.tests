@@ -84,3 +84,5 @@ pub fn open_with_cards(tick: Tick, call_signs: [Str]) -> BrowserTab {
 }
 
 pub fn news(tab: BrowserTab) -> List<Text> { tab.texts(css(".notepad [role=status] p")) }
+
+pub fn notes_shown(tab: BrowserTab) -> Int { tab.count(css(".notepad > .staff rect")) }

@@ -1,6 +1,6 @@
 import test_tabs { BrowserTab, becomes_true, css, open_tab, role, wait }
 import ../state/device { DeviceClock }
-import ./helpers { StallingClock, hear_first_tune, put_clock_forward }
+import ./helpers { StallingClock, hear_first_tune, notes_shown, put_clock_forward }
 
 with test_tabs
 
@@ -11,8 +11,6 @@ fn advice(tab: BrowserTab) -> Text { tab.texts(css(".advice")).join("") }
 fn play(tab: BrowserTab, name: Str) {
   tab.click(css(".notepad [aria-label='Play the tune of {name}']"))
 }
-
-fn notes_shown(tab: BrowserTab) -> Int { tab.count(css(".notepad > .staff rect")) }
 
 fn notes_after_reload(tab: BrowserTab) -> Int {
   before = (heading(tab), tab.attribute(css(".notepad > .staff"), "aria-label"))

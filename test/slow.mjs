@@ -1,0 +1,43 @@
+#!/usr/bin/env node
+// A page test's timers are never kept waiting. This slows Chromium down, and keeps it busy.
+import { inPage, newProfile, serve, withTab } from "./outside/chromium.mjs";
+
+const url = await serve(process.env.SITE);
+const sleep = (ms) => new Promise((resolve) => setTimeout(resolve, ms));
+
+// A first visit is twelve seconds before a call, whose tune takes under five.
+async function visitAndSwitchOn(tab) {
+  await tab.send("Emulation.setDeviceMetricsOverride", { width: 1280, height: 800, deviceScaleFactor: 1, mobile: false });
+  await tab.send("Page.navigate", { url });
+  await tab.evaluate(`${inPage("senses.js")}until("the page", () => control("Power")).then((it) => it.click())`);
+}
+
+async function expectWholeTune(tab, when) {
+  const notes = `document.querySelectorAll(".notepad > .staff rect").length`;
+  await tab.evaluate(`until("ten notes ${when}", () => ${notes}, (count) => count === 10, 10_000)`);
+  console.log(`Every note is taken down ${when}.`);
+}
+
+await withTab(newProfile(), async (tab) => {
+  await visitAndSwitchOn(tab);
+  await tab.evaluate(`control("Hold the dial").click()`);
+  await tab.send("Emulation.setCPUThrottlingRate", { rate: 8 });
+  const mouse = (type, x) => tab.send("Input.dispatchMouseEvent", { type, x, y: 300, button: "left", buttons: 1 });
+  await mouse("mousePressed", 400);
+
+  // The drag goes on for longer than the page may fall behind, and no move waits for the last.
+  const moves = [];
+  for (const end = Date.now() + 20_000; Date.now() < end; await sleep(16)) {
+    moves.push(mouse("mouseMoved", 400 + 3 * Math.abs((moves.length % 60) - 30)));
+  }
+  await Promise.all(moves);
+  await mouse("mouseReleased", 400);
+  await expectWholeTune(tab, "during a long drag on a slow device");
+});
+
+await withTab(newProfile(), async (tab) => {
+  await visitAndSwitchOn(tab);
+  await tab.evaluate(`until("21:19", () => document.querySelector(".clock b").textContent >= "21:19")`);
+  await tab.evaluate(`for (const end = Date.now() + 7000; Date.now() < end; );`);
+  await expectWholeTune(tab, "though the page stalls for the whole call");
+});
