@@ -18,7 +18,7 @@ async function expectWholeTune(tab, when) {
   console.log(`Every note is taken down ${when}.`);
 }
 
-await withTab(newProfile(), async (tab) => {
+async function dragSlowly(tab) {
   await visitAndSwitchOn(tab);
   await tab.evaluate(`control("Hold the dial").click()`);
   await tab.send("Emulation.setCPUThrottlingRate", { rate: 8 });
@@ -33,11 +33,25 @@ await withTab(newProfile(), async (tab) => {
   await Promise.all(moves);
   await mouse("mouseReleased", 400);
   await expectWholeTune(tab, "during a long drag on a slow device");
-});
+}
 
-await withTab(newProfile(), async (tab) => {
+async function stall(tab) {
   await visitAndSwitchOn(tab);
   await tab.evaluate(`until("21:19", () => document.querySelector(".clock b").textContent >= "21:19")`);
   await tab.evaluate(`for (const end = Date.now() + 7000; Date.now() < end; );`);
   await expectWholeTune(tab, "though the page stalls for the whole call");
-});
+}
+
+// A browser puts a drag and its frames before timers, so on a slow enough device none ever runs.
+async function starveTimers(tab) {
+  const source = `const setTimer = setTimeout;
+    setTimeout = (run, ms) => setTimer(run, Math.max(ms ?? 0, (window.starvedUntil ?? 0) - Date.now()));`;
+  await tab.send("Page.enable");
+  await tab.send("Page.addScriptToEvaluateOnNewDocument", { source });
+  await visitAndSwitchOn(tab);
+  await tab.evaluate(`window.starvedUntil = Date.now() + 20_000; sleep(0)`);
+  await expectWholeTune(tab, "though no timer runs for twenty seconds");
+}
+
+await withTab(newProfile(), dragSlowly);
+await Promise.all([stall, starveTimers].map((check) => withTab(newProfile(), check)));

@@ -1,7 +1,9 @@
+import json
 import test_tabs { BrowserTab, wait }
 import ../state/device { DeviceClock }
+import ../world/pace { Setting }
 import ../world/ticks
-import ./helpers { StallingClock, notes_shown, on_night, open_at }
+import ./helpers { StallingClock, notes_shown, on_night, open_at, put_clock_forward }
 
 with test_tabs
 with DeviceClock = StallingClock {}
@@ -29,4 +31,59 @@ test "the calls that go by in an hour's doze give no note" {
   tab.click("Doze an hour")
   wait(1900ms)
   expect notes_shown(tab) == 0
+}
+
+test "a stall of up to ten seconds costs no note, wherever in it the call falls" {
+  set_time_limit(120s)
+  tab = open_before_call(each(1, 120, 249))
+  wait(39ms)
+  DeviceClock.lost += 10s
+  wait(5s)
+  expect notes_shown(tab) == 10
+}
+
+// The tune's first four notes begin at 0, 9, 18 and 27 ticks, and the fourth lasts until 45.
+test "a doze in an earlier release's tab takes nothing down, however short it is" {
+  set_time_limit(120s)
+  (tick_count, notes) = each((30, 1), (200, 0))
+  tab = open_before_call(2)
+  put_clock_forward(tab, tick_count)
+  wait(400ms)
+  expect notes_shown(tab) == notes
+}
+
+// This tab hears of the doze only when it next reads the saved clock.
+fn doze_in_another_tab(tab: BrowserTab, to: Int, now: Moment) {
+  saved = tab.stored(:local, "night-dial.clock") else panic("the clock is saved")
+  var setting = json.try_decode<Setting>(saved) else panic("the clock can be read")
+  setting.skip_to(to, now)
+  tab.store(:local, "night-dial.clock", json.encode(setting), is_heard: false)
+}
+
+test "a page that stalls across another tab's doze takes down what came before it, and no more" {
+  set_time_limit(120s)
+  (before, notes) = each((200ms, 0), (1s, 2), (6s, 10))
+  tab = open_before_call(10)
+  doze_in_another_tab(tab, on_night(1, 21, 25), Clock.now() + before)
+  DeviceClock.lost += 8s
+  wait(1s)
+  expect notes_shown(tab) == notes
+}
+
+test "dozes that were pressed during a stall don't cost the call that came before them" {
+  set_time_limit(120s)
+  tab = open_before_call(10)
+  DeviceClock.lost += 6s
+  tab.double_click("Doze an hour")
+  wait(3s)
+  expect notes_shown(tab) == 10
+}
+
+test "a stall doesn't make a doze last any longer" {
+  set_time_limit(120s)
+  tab = open_before_call(2 * ticks.per_minute)
+  tab.click("Doze an hour")
+  DeviceClock.lost += 10s
+  wait(40ms)
+  expect notes_shown(tab) == 10
 }

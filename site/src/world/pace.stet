@@ -49,8 +49,8 @@ pub fn next_ticks(shown: Tick, due: Tick, is_late: Bool = false) -> List<Tick> {
   claim every tick in result { tick <= due and (tick > shown or due < shown) }
   claim result.is_empty() == (shown == due)
 
-  // A page that's up to two seconds late misses nothing.
-  claim if 0 <= (due - shown) * ticks.tick_ms <= 2000 { result == range_list(shown + 1, due + 1) }
+  // A page that's up to ten seconds late misses nothing.
+  claim if 0 <= (due - shown) * ticks.tick_ms <= 10_000 { result == range_list(shown + 1, due + 1) }
 
   // A hurry that's overdue ends at once, however far it has to go.
   claim if is_late and shown != due { result.last() == due }
