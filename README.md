@@ -40,6 +40,13 @@ needs https or localhost.
 - The clock runs on during a doze, which is over in about three seconds at most, however long it is.
   So you wake a band minute or two after the time that you dozed to.
 
+**Falling behind.**
+- A page that's slow or stalls takes down the notes that it missed as it catches up, if it's no more than
+  ten seconds behind. The exact limit is eleven, to allow for a late timer. Beyond that it skips to the
+  present, and those notes are lost. A drag doesn't put it behind, however long it goes on.
+- Nothing is taken down from the time that a doze skips, however short it is and whichever tab dozed. A tab
+  knows of another's doze once the browser has told it, and after a stall it waits a tenth of a second for that.
+
 **Stamps.**
 - A card has a place for each season's stamp. A new card comes with the one for the time that's printed
   on it, and a card from before there were stamps has autumn's.
@@ -95,10 +102,6 @@ look at a neighbor.
 The proofs are of the rules alone. What the page passes to a rule, and what it does with the answer, is
 only tested. The proofs don't rule out a panic, except in setting the clock for a doze.
 
-Some of the rules below need the page to keep up with the clock. If it falls over two seconds behind, it
-skips what it missed, as in a doze, and takes down none of those notes. On a slow device, dragging the
-picture can be enough to do that. REVIEWS.md has this and the other known bugs.
-
 **Reception is decided from frequency, distance and daylight along the path.**
 - Proved: a station that's 4,000 km away or more has no strength while the sun is up at any of the 25
   points taken along its path, and can always be made out if it's on the air and they're all fully dark.
@@ -123,8 +126,8 @@ picture can be enough to do that. REVIEWS.md has this and the other known bugs.
 **The call that the handbook promises is clear, and no clear call comes sooner.**
 - Proved: the call that's found for a station is after the time that's asked about, the station can be
   made out at every tick of its tune, and that's true of no call in between. The search gives up only if
-  there's no clear call for a year. Each day is in the right season, and a doze that has taken three
-  seconds goes straight to its end.
+  there's no clear call for a year. Each day is in the right season, and a doze is over within three
+  seconds.
 - Only tested: the dates as they're written; sunrise and dusk; that a tune's length is the time that its
   notes take; that the handbook asks about the right time and sorts by the answer; its bars; and that
   "Wake me" and "Skip the wait" wake you in time. "Skip the wait" may not, if it's pressed during a doze.
@@ -134,11 +137,21 @@ picture can be enough to do that. REVIEWS.md has this and the other known bugs.
 **A broadcast carries on while you're tuned away.** What a station sends is worked out from the time
 alone, so there's nothing that could pause.
 - Proved: the sound moves on a tick at a time, wherever the needle is. The picture never runs ahead of the
-  clock, and skips nothing unless the page is over two seconds behind. A doze never turns the clock back,
-  and goes as far as it's asked to, up to a limit of over a thousand years.
+  clock. A doze never turns the clock back, and goes as far as it's asked to, up to a limit of over a
+  thousand years.
 - Only tested: that the air has what each station is sending just then, that a set that tunes away and
   back hears the same notes as one that stayed, and that the clock carries on while the page is hidden
   or closed. A browser that's killed can forget its latest dozes.
+
+**Falling up to ten seconds behind costs no note, and a doze gives none.**
+- Proved: a page that's awake and up to ten seconds behind is given every tick that it missed, to show and
+  to listen to. If there was one doze meanwhile, it's given every tick before that. It's never given a tick
+  to listen to that a doze it knows of skipped. If it has missed two dozes at once, or one from an earlier
+  release's tab, it listens to none of what it missed.
+- Only tested: that the page listens to just those ticks, and that it keeps looking at the clock while a drag
+  holds up its timers and frames.
+- Measured by hand: a held picture that's dragged for twenty seconds, with Chromium slowed forty times,
+  still gives all ten notes.
 
 **Whatever is heard also appears in the picture.** Both are made from one list of the radio waves in
 the air. Even a tune that's played from the handbook goes through it.
@@ -166,7 +179,7 @@ the air. Even a tune that's played from the handbook goes through it.
   picture doesn't move it, unless the picture is widened to over 200 kHz.
 - Only tested: that the page's controls and glides change the frequency in no other way; how far a drag
   slides the picture; letting go, and what does; and that the sound, the notes, the cards and the stamps
-  are the same while you look around, on a device that keeps up.
+  are the same while you look around.
 
 **Identifying a station by its tune earns a card and a pin.**
 - Proved: listening takes a note down exactly when it's that note's moment in a call, from a readable
@@ -220,6 +233,7 @@ test/sound.mjs listens to the built page in Chromium, with the checks in test/in
 tests what reaches the loudspeaker, so run `--scripts` after a change to state/speaker.stet. It works in
 real time, and repeats a measurement that a busy machine may have spoiled, so it could miss a fault that
 comes and goes. test/crash.mjs earns a card and two stamps, kills Chromium and looks for them again.
+test/slow.mjs listens through a call while Chromium is slowed down or kept busy.
 
 The page uses Stet's look, icons, dialog, tabs, tooltips and shortcuts, extra/data_table,
 extra/gestures, and the buttons of extra/zoomable. It leaves out two parts that might have fitted.

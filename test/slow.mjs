@@ -53,5 +53,17 @@ async function starveTimers(tab) {
   await expectWholeTune(tab, "though no timer runs for twenty seconds");
 }
 
+// On a slower one still, the moves come so thick that there are no frames either.
+async function starveFrames(tab) {
+  await visitAndSwitchOn(tab);
+  await tab.evaluate(`(async () => {
+    for (const end = Date.now() + 20_000; Date.now() < end; await Promise.resolve()) {
+      document.querySelector(".glass").dispatchEvent(new PointerEvent("pointermove", { bubbles: true }));
+      for (const next = Date.now() + 100; Date.now() < next; );
+    }
+  })()`);
+  await expectWholeTune(tab, "though nothing but a pointer's moves runs for twenty seconds");
+}
+
 await withTab(newProfile(), dragSlowly);
-await Promise.all([stall, starveTimers].map((check) => withTab(newProfile(), check)));
+await Promise.all([stall, starveTimers, starveFrames].map((check) => withTab(newProfile(), check)));

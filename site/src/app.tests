@@ -60,7 +60,7 @@ test "a doze takes a clock that's near its limit as far as it can be saved" {
   tab.store(:local, "night-dial.clock", `{"lead":999999999000}`)
   tab.reload()
   tab.click("Doze an hour")
-  expect tab.stored(:local, "night-dial.clock") == `{"lead":999999999999}`
+  expect tab.stored(:local, "night-dial.clock")?.starts_with(`{"lead":999999999999,`) == true
 }
 
 test "the day can be slept through, and a second press doesn't oversleep" {

@@ -1,6 +1,8 @@
 // The device's clock. A page test can't hold up the page's timers, so it stalls the page by moving
 // this on between two of them.
-pub port DeviceClock { reading(real: Moment) -> Moment }
+pub port DeviceClock {
+  reading(real: Moment) -> Moment
+}
 
 pub data RealClock {}
 

@@ -3,7 +3,7 @@ import storage
 import ../broadcast/air { Air }
 import ../broadcast/calls
 import ../world/calendar
-import ../world/pace { Setting }
+import ../world/pace { Follower, Setting, Step }
 import ../world/ticks { Tick }
 import ./device
 
@@ -15,12 +15,10 @@ live setting = storage.slot("night-dial.clock", @first_setting)
 // The oldest comes first.
 pub var history: List<Frozen<Air>> = []
 pub var rows_made = 0
-pub var is_hurrying = false
-var was_far_behind = false
 
-// When the page was last keeping up, by the real clock and by the band's.
-var kept_up_at = Clock.monotonic()
-var kept_up_to = due()
+var follower = Follower(@setting.value, device.now())
+pub live is_hurrying = @follower.is_hurrying()
+pub live has_new_doze = @setting.value.lead != @follower.lead
 
 // The tick that the clock is hurrying to, or else the present one. Plans are made from this, so
 // that they needn't be made again for each day that flies by.
@@ -38,7 +36,7 @@ pub fn due() -> Tick { @setting.value.tick_at(device.now()) }
 // Fills the picture with what was in the air just before the page was opened.
 pub fn begin() {
   if @setting.found is none { @setting.set(@first_setting) }
-  last = due()
+  last = @follower.shown
   for tick in last - history_size + 1..=last { record(Air.at(tick)) }
 }
 
@@ -48,16 +46,14 @@ pub fn skip_to(tick: Tick) {
   @setting.change(it => it.skip_to(tick, moment))
 }
 
-pub fn next_ticks() -> List<Tick> {
-  @goal = due()
-  is_far_behind = pace.is_far_behind(@now, @goal)
+pub fn is_late() -> Bool { due() - @goal > 2 }
 
-  // A hurry ends with a run of ticks that all come at once, and nobody hears those either.
-  @is_hurrying = is_far_behind or @was_far_behind
-  @was_far_behind = is_far_behind
-  if not is_far_behind { (@kept_up_at, @kept_up_to) = (Clock.monotonic(), @goal) }
-  is_late = pace.is_overdue(@goal - @kept_up_to, Clock.monotonic() - @kept_up_at)
-  pace.next_ticks(@now, @goal, is_late: is_late)
+// This is later than a hidden tab ever is, if it gets one timer a second.
+pub fn has_stalled() -> Bool { due() - @goal > ticks.per_second + 5 }
+
+pub fn next_steps() -> List<Step> {
+  @goal = due()
+  @follower.advance(@setting.value, device.now())
 }
 
 pub fn record(take next: Air) {

@@ -96,7 +96,11 @@ view Cell(id: StationId, entry: Entry, field: Str) {
       call = entry.next_call else return
       <div class="next-call">
         <time><small>"{calendar.date_text(call)} "</small>{ticks.clock_text(call)}</time>
-        <button class="small" aria-label="Wake me for {entry.name}" on.click={wake_for(id, call, event)}>
+        <button
+          class="small"
+          aria-label="Wake me for {entry.name}"
+          on.click={wake_for(id, call, event)}
+        >
           "Wake me"
         </button>
       </div>

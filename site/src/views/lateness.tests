@@ -21,7 +21,7 @@ test "a page that stalls as a call begins takes all of it down" {
   stall = each(2500ms, 6s, 9s)
   tab = open_before_call(13)
   DeviceClock.lost += stall
-  wait(if stall < 6s { 3s } else { 40ms })
+  wait(if stall < 6s { 3s } else { 200ms })
   expect notes_shown(tab) == 10
 }
 
@@ -52,20 +52,21 @@ test "a doze in an earlier release's tab takes nothing down, however short it is
   expect notes_shown(tab) == notes
 }
 
-// This tab hears of the doze only when it next reads the saved clock.
 fn doze_in_another_tab(tab: BrowserTab, to: Int, now: Moment) {
   saved = tab.stored(:local, "night-dial.clock") else panic("the clock is saved")
   var setting = json.try_decode<Setting>(saved) else panic("the clock can be read")
   setting.skip_to(to, now)
-  tab.store(:local, "night-dial.clock", json.encode(setting), is_heard: false)
+  tab.store(:local, "night-dial.clock", json.encode(setting))
 }
 
 test "a page that stalls across another tab's doze takes down what came before it, and no more" {
   set_time_limit(120s)
   (before, notes) = each((200ms, 0), (1s, 2), (6s, 10))
   tab = open_before_call(10)
-  doze_in_another_tab(tab, on_night(1, 21, 25), Clock.now() + before)
+  pressed = Clock.now() + before
   DeviceClock.lost += 8s
+  wait(40ms)  // In Chromium, a timer that's due runs before the news of the doze comes.
+  doze_in_another_tab(tab, on_night(1, 21, 25), pressed)
   wait(1s)
   expect notes_shown(tab) == notes
 }
@@ -84,6 +85,6 @@ test "a stall doesn't make a doze last any longer" {
   tab = open_before_call(2 * ticks.per_minute)
   tab.click("Doze an hour")
   DeviceClock.lost += 10s
-  wait(40ms)
+  wait(200ms)
   expect notes_shown(tab) == 10
 }

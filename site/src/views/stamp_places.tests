@@ -1,7 +1,7 @@
 import test_tabs { BrowserTab, css, open_tab, wait }
-import ../world/ticks { Tick }
 import ./helpers {
-  clock, hear_first_tune, is_held, news, on_night, open_at, open_with_cards, put_clock_forward, reopen_at, stamps_shown,
+  clock, hear_first_tune, is_held, news, on_night, open_at, open_with_cards, put_clock_forward,
+  reopen_at, stamps_shown,
 }
 
 with test_tabs

@@ -5,15 +5,23 @@ import ./ticks { Tick }
 // A first visit begins well after dark, a little before a call.
 const first_evening = ticks.at(21, 14)
 
-// A clock that's further behind than this hurries, and skips ticks to catch up.
-const most_lag = 2 * ticks.per_second
+// A page may fall ten seconds behind and miss nothing. The other second is for a timer that was
+// already due, since a hidden tab may get only one a second.
+const most_lag = 11 * ticks.per_second
+
+// A hurry skips at least this many ticks at a time.
+const least_stride = 2 * ticks.per_second
 
 // This is over a thousand real years.
 const most_lead = 999_999_999_999
 
-// The band's clock is this many ticks ahead of the real one. It's saved, so that the stations carry
-// on while the page is closed.
-pub data Setting { lead: Int } where -most_lead <= lead <= most_lead
+// A jump of the band's clock.
+pub data Doze { from: Tick, to: Tick }
+pub Doze is Json
+
+// The band's clock is `lead` ticks ahead of the real one. It's saved, so that the stations carry on
+// while the page is closed. The last doze is kept for a tab that's late to hear of it.
+pub data Setting { lead: Int, last_doze: Doze? = none } where -most_lead <= lead <= most_lead
 pub Setting is Json
 
 fn real_tick(moment: Moment) -> Tick { moment.ms().floor_div(ticks.tick_ms) }
@@ -30,41 +38,147 @@ pub fn Setting.skip_to(edit self, tick: Tick, now: Moment) {
   claim @tick_at(now) == max(min(tick, furthest), (old self).tick_at(now))
   claim never panics
 
-  @lead = tick.clamp(@tick_at(now), real_tick(now) + most_lead) - real_tick(now)
-}
-
-pub fn is_far_behind(shown: Tick, due: Tick) -> Bool { due - shown > most_lag }
-
-// Whether a hurry across this many ticks has taken so long that it should go straight to its end.
-// A slow or hidden page would otherwise sleep through the call that it was dozing for.
-pub fn is_overdue(tick_count: Int, taken: Duration) -> Bool {
-  claim if taken >= 3s { result }
-
-  taken >= if tick_count <= ticks.at(0, 30) { 1s } else { 3s }
-}
-
-// The ticks to show next, when `shown` was the last one and it's now `due`.
-pub fn next_ticks(shown: Tick, due: Tick, is_late: Bool = false) -> List<Tick> {
-  // The picture never runs ahead of the clock, and never stalls while it's behind.
-  claim every tick in result { tick <= due and (tick > shown or due < shown) }
-  claim result.is_empty() == (shown == due)
-
-  // A page that's up to ten seconds late misses nothing.
-  claim if 0 <= (due - shown) * ticks.tick_ms <= 10_000 { result == range_list(shown + 1, due + 1) }
-
-  // A hurry that's overdue ends at once, however far it has to go.
-  claim if is_late and shown != due { result.last() == due }
-
-  if due < shown { return [due] }
-  if is_far_behind(shown, due) {
-    return [if is_late { due } else { shown + stride(due - shown) }]
+  // The saved doze is just the ticks that were skipped.
+  claim if @lead == old @lead {
+    @last_doze == old @last_doze
+  } else {
+    @last_doze == Doze { from: (old self).tick_at(now), to: @tick_at(now) }
   }
 
-  List.filled_by(due - shown, i => shown + 1 + i)
+  doze = Doze { from: @tick_at(now), to: tick.clamp(@tick_at(now), real_tick(now) + most_lead) }
+  @lead = doze.to - real_tick(now)
+  if doze.to > doze.from { @last_doze = doze }
+}
+
+// A tick to show. One that goes by in a doze isn't heard.
+pub data Step { tick: Tick, is_heard: Bool }
+
+// The picture hurries after the clock, which has jumped `length` ticks in all and last landed on
+// `to`. The real moment when it set off is `began`, as the clock now counts.
+data Hurry { to: Tick, length: Int, began: Tick } where began <= to
+
+// When the listener wakes, even if the picture hasn't caught up or the page isn't running just
+// then.
+fn Hurry.latest_end(self) -> Tick {
+  max(@to, @began + ticks.per_second * (if @length <= ticks.at(0, 30) { 1 } else { 3 }))
+}
+
+// One tab's place on the band's clock. It falls behind when the page is late and when the clock
+// jumps, and tells the two apart by the clock's lead, which only a doze changes.
+pub type Follower { pub readonly shown: Tick, pub readonly lead: Int, hurry: Hurry? = none }
+
+pub fn Follower.new(setting: Setting, now: Moment) -> Follower {
+  Follower { shown: setting.tick_at(now), lead: setting.lead }
+}
+
+pub fn Follower.is_hurrying(self) -> Bool { @hurry is not none }
+
+// Returns the ticks to show next.
+pub fn Follower.advance(edit self, setting: Setting, now: Moment) -> List<Step> {
+  spec present = setting.tick_at(now)
+  spec jump = setting.lead - old @lead
+
+  // The picture never runs ahead of the clock, and never stalls while it's behind.
+  claim every step in result {
+    step.tick <= present and (step.tick > old @shown or present < old @shown)
+  }
+
+  claim result.is_empty() == (old @shown == present)
+  claim @shown == (result.last()?.tick else old @shown) and @lead == setting.lead
+
+  // A page that's awake and up to ten seconds late misses nothing.
+  claim if old @hurry is none
+      and jump == 0
+      and 0 <= (present - old @shown) * ticks.tick_ms <= 10_000 {
+    result.size == present - old @shown
+      and every i, step in result { step.tick == old @shown + 1 + i and step.is_heard }
+  }
+
+  // Only a doze begins a hurry, which is over three seconds later, however far it has to go.
+  claim @hurry is not none or @shown == present
+  claim if @hurry is some(hurry) {
+    (present - hurry.to) * ticks.tick_ms < 3000
+      and if jump > 0 { hurry.to <= present } else { @hurry == old @hurry }
+  }
+
+  // Nothing is heard until the tick that was dozed to, unless the device's clock is set back.
+  claim if old @hurry is some(hurry) and jump == 0 and present >= old @shown {
+    every step in result { not step.is_heard or step.tick >= hurry.to }
+  }
+
+  // A page that's late to hear of a doze, however short, hears none of what it skipped. If it was
+  // awake and up to ten seconds late, it hears all that came before.
+  claim if setting.last_doze is some(doze)
+      and 0 < jump == doze.to - doze.from
+      and doze.to <= present {
+    (every step in result { not step.is_heard or not (doze.from < step.tick < doze.to) })
+      and (@hurry is none or @hurry?.to == doze.to)
+      and if old @hurry is none and (doze.from - old @shown) * ticks.tick_ms <= 10_000 {
+        every i in 0..doze.from - old @shown {
+          result.get(i) is some(step) and step.tick == old @shown + 1 + i and step.is_heard
+        }
+      }
+  } else {
+    // After any other jump, such as two dozes at once, nothing before the present is heard.
+    jump <= 0 or every step in result { not step.is_heard or step.tick == present }
+  }
+
+  due = setting.tick_at(now)
+  gain = setting.lead - @lead
+  @lead = setting.lead
+  if due < @shown {
+    (@shown, @hurry) = (due, none)
+    return [Step { tick: due, is_heard: gain <= 0 }]
+  }
+
+  if gain <= 0 { return @run_to(due) }
+
+  // If the saved doze isn't the whole jump, then any tick since the last may have been skipped.
+  doze = if setting.last_doze is some(it) and it.from <= due - gain and it.from + gain == it.to {
+    it
+  } else {
+    Doze { from: @shown, to: due }
+  }
+
+  before = if doze.from > @shown { @run_to(doze.from) } else { [] }
+  @hurry = match @hurry {
+    some(it) => Hurry {
+      to: doze.to,
+      length: it.length + gain,
+      began: min(it.began + gain, doze.to),
+    }
+    none => Hurry { to: doze.to, length: gain, began: doze.to }
+  }
+
+  before + @run_to(due)
+}
+
+fn Follower.run_to(edit self, due: Tick) -> List<Step> {
+  if @hurry is some(hurry) {
+    if due < hurry.latest_end() {
+      if due - @shown > least_stride { return @skip_to(@shown + stride(due - @shown)) }
+      @hurry = none
+      return @step_to(due, is_heard: false)
+    }
+
+    (@shown, @hurry) = (max(@shown, hurry.latest_end() - 1), none)
+  }
+
+  if due - @shown > most_lag { @skip_to(due) } else { @step_to(due, is_heard: true) }
+}
+
+fn Follower.skip_to(edit self, tick: Tick) -> List<Step> {
+  @shown = tick
+  [Step { tick, is_heard: false }]
+}
+
+fn Follower.step_to(edit self, tick: Tick, is_heard: Bool) -> List<Step> {
+  first = replace(edit @shown, tick) + 1
+  List.filled_by(tick + 1 - first, i => Step { tick: first + i, is_heard })
 }
 
 // A long hurry goes by whole days, or the page would flash between day and night.
 fn stride(behind: Int) -> Int {
   days = behind / ticks.per_day
-  if days >= 2 { max(1, days / 12) * ticks.per_day } else { max(most_lag, behind / 12) }
+  if days >= 2 { max(1, days / 12) * ticks.per_day } else { max(least_stride, behind / 12) }
 }
