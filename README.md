@@ -39,6 +39,8 @@ needs https or localhost.
   view. It tunes the set only if you have the station's card, and never switches it on.
 - The clock runs on during a doze, which is over in about three seconds at most, however long it is.
   So you wake a band minute or two after the time that you dozed to.
+- After "Wake me" or "Skip the wait", a doze in any tab ends a second before the promised call, or at once
+  if that's nearer, unless you go on to doze past it. During a doze, the notepad promises a call after it.
 
 **Falling behind.**
 - A page that's slow or stalls takes down the notes that it missed as it catches up, if it's no more than
@@ -128,9 +130,11 @@ only tested. The proofs don't rule out a panic, except in setting the clock for 
   made out at every tick of its tune, and that's true of no call in between. The search gives up only if
   there's no clear call for a year. Each day is in the right season, and a doze is over within three
   seconds.
+- Proved: once a call has been asked for, a doze that lands before it is over by its first note. A page
+  that's no more than ten seconds past that landing is given all of the call so far to listen to.
 - Only tested: the dates as they're written; sunrise and dusk; that a tune's length is the time that its
   notes take; that the handbook asks about the right time and sorts by the answer; its bars; and that
-  "Wake me" and "Skip the wait" wake you in time. "Skip the wait" may not, if it's pressed during a doze.
+  "Wake me" and "Skip the wait" ask for the call that they promise, and doze to a time before it.
 - Measured by hand: finding all twenty calls takes about 7 ms in April, when they're furthest off, and is
   done once a call. The bars take about 4 ms, once a day.
 
@@ -233,7 +237,8 @@ test/sound.mjs listens to the built page in Chromium, with the checks in test/in
 tests what reaches the loudspeaker, so run `--scripts` after a change to state/speaker.stet. It works in
 real time, and repeats a measurement that a busy machine may have spoiled, so it could miss a fault that
 comes and goes. test/crash.mjs earns a card and two stamps, kills Chromium and looks for them again.
-test/slow.mjs listens through a call while Chromium is slowed down or kept busy.
+test/slow.mjs listens through a call while Chromium is slowed down or kept busy, and test/hidden.mjs skips
+to one in a hidden tab.
 
 The page uses Stet's look, icons, dialog, tabs, tooltips and shortcuts, extra/data_table,
 extra/gestures, and the buttons of extra/zoomable. It leaves out two parts that might have fitted.

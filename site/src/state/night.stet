@@ -46,6 +46,15 @@ pub fn skip_to(tick: Tick) {
   @setting.change(it => it.skip_to(tick, moment))
 }
 
+// Dozes to a tick before a call, and has any doze that's under way end in time for that call too.
+pub fn wake_for(call: Tick, doze_to: Tick) {
+  moment = device.now()
+  @setting.change(it => {
+    it.skip_to(doze_to, moment)
+    it.alarm = call
+  })
+}
+
 pub fn is_late() -> Bool { due() - @goal > 2 }
 
 // This is later than a hidden tab ever is, if it gets one timer a second.

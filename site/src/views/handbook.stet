@@ -123,7 +123,7 @@ fn tune_to(id: StationId, click: PointerEvent) {
 }
 
 fn wake_for(id: StationId, call: Tick, click: PointerEvent) {
-  night.skip_to(planning.waking_time(call))
+  night.wake_for(call, planning.waking_time(call))
 
   // A glide would stop short if the tab were hidden during the doze.
   if desk.log.has(id) {

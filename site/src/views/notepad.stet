@@ -16,7 +16,7 @@ import ../world/ticks { Tick }
 import ./play_button { PlayButton }
 import ./staff { Staff, WholeTune }
 
-// This is time enough to wake from a doze of up to twenty minutes.
+// The wait that "Skip the wait" leaves.
 const skip_lead = 2 * ticks.per_second
 
 pub view Notepad() {
@@ -101,13 +101,16 @@ view OwedStamp(id: StationId) {
   <div class="pair">
     <CardButton id={id}/>
     if not @is_on_course and @next_call is some(call) {
-      <SkipButton to={if @is_next { call - skip_lead } else { planning.waking_time(call) }}/>
+      <SkipButton
+        call={call}
+        to={if @is_next { call - skip_lead } else { planning.waking_time(call) }}
+      />
     }
   </div>
 }
 
-view SkipButton(to: Tick) {
-  <button class="plain stamp" on.click={night.skip_to(to)}>
+view SkipButton(call: Tick, to: Tick) {
+  <button class="plain stamp" on.click={night.wake_for(call, to)}>
     <Icon name={icons.fast_forward}/>"Skip the wait"
   </button>
 }
@@ -127,7 +130,7 @@ view Unknown(id: StationId) {
 }
 
 view Advice(id: StationId) {
-  live call = calls.next_after(night.now)
+  live call = night.last_call + calls.interval
 
   if not speaker.is_on {
     <p class="advice">
@@ -142,11 +145,11 @@ view Advice(id: StationId) {
   } else if stations[id].outlook(@call) != :clear {
     <p class="advice">"It will be gone before it calls again. The handbook has its hours."</p>
   } else {
-    seconds = (@call - night.now).ceil_div(ticks.per_second)
+    seconds = (@call - night.goal).ceil_div(ticks.per_second)
     <p class="advice">
       "It plays its signature tune at {ticks.clock_text(@call)}, in {seconds.with_noun("second", "seconds")}."
     </p>
-    <SkipButton to={@call - skip_lead}/>
+    <SkipButton call={@call} to={@call - skip_lead}/>
   }
 }
 

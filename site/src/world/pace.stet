@@ -20,8 +20,11 @@ pub data Doze { from: Tick, to: Tick }
 pub Doze is Json
 
 // The band's clock is `lead` ticks ahead of the real one. It's saved, so that the stations carry on
-// while the page is closed. The last doze is kept for a tab that's late to hear of it.
-pub data Setting { lead: Int, last_doze: Doze? = none } where -most_lead <= lead <= most_lead
+// while the page is closed. The last doze is kept for a tab that's late to hear of it, and `alarm`
+// is the last call that the listener asked to be woken for, in any tab.
+pub data Setting { lead: Int, last_doze: Doze? = none, alarm: Tick? = none }
+  where -most_lead <= lead <= most_lead
+
 pub Setting is Json
 
 fn real_tick(moment: Moment) -> Tick { moment.ms().floor_div(ticks.tick_ms) }
@@ -57,10 +60,13 @@ pub data Step { tick: Tick, is_heard: Bool }
 // `to`. The real moment when it set off is `began`, as the clock now counts.
 data Hurry { to: Tick, length: Int, began: Tick } where began <= to
 
-// When the listener wakes, even if the picture hasn't caught up or the page isn't running just
-// then.
-fn Hurry.latest_end(self) -> Tick {
-  max(@to, @began + ticks.per_second * (if @length <= ticks.at(0, 30) { 1 } else { 3 }))
+// When the listener wakes, even if the picture hasn't caught up or the page isn't running.
+fn Hurry.latest_end(self, alarm: Tick?) -> Tick {
+  var end = @began + ticks.per_second * (if @length <= ticks.at(0, 30) { 1 } else { 3 })
+
+  // The second lets the sound come back before the first note.
+  if alarm is some(call) and call >= @to { end = min(end, call - ticks.per_second) }
+  max(@to, end)
 }
 
 // One tab's place on the band's clock. It falls behind when the page is late and when the clock
@@ -72,6 +78,17 @@ pub fn Follower.new(setting: Setting, now: Moment) -> Follower {
 }
 
 pub fn Follower.is_hurrying(self) -> Bool { @hurry is not none }
+
+// Where the doze that's under way has landed, if the saved clock says.
+spec fn Follower.dozed_to(self, setting: Setting, present: Int) -> Tick? {
+  if setting.lead == @lead { return @hurry?.to }
+  doze = try setting.last_doze
+  if 0 < setting.lead - @lead == doze.to - doze.from and doze.to <= present {
+    doze.to
+  } else {
+    none
+  }
+}
 
 // Returns the ticks to show next.
 pub fn Follower.advance(edit self, setting: Setting, now: Moment) -> List<Step> {
@@ -123,6 +140,24 @@ pub fn Follower.advance(edit self, setting: Setting, now: Moment) -> List<Step> 
     jump <= 0 or every step in result { not step.is_heard or step.tick == present }
   }
 
+  // A doze that stops short of the promised call is over a second before it, or as soon as it has
+  // landed. A page that's up to ten seconds late for that hears the call from its first tick.
+  claim if setting.alarm is some(call) and @hurry is some(hurry) and hurry.to <= call {
+    (call - present) * ticks.tick_ms > 1000 or present < hurry.to
+  }
+
+  claim if setting.alarm is some(call)
+      and (old self).dozed_to(setting, present) is some(to)
+      and to <= call
+      and old @shown < call
+      and (present - to) * ticks.tick_ms <= 10_000 {
+    every back in 0..=present - call {
+      result.get(result.size - 1 - back) is some(step)
+        and step.tick == present - back
+        and step.is_heard
+    }
+  }
+
   due = setting.tick_at(now)
   gain = setting.lead - @lead
   @lead = setting.lead
@@ -131,7 +166,7 @@ pub fn Follower.advance(edit self, setting: Setting, now: Moment) -> List<Step> 
     return [Step { tick: due, is_heard: gain <= 0 }]
   }
 
-  if gain <= 0 { return @run_to(due) }
+  if gain <= 0 { return @run_to(due, setting.alarm) }
 
   // If the saved doze isn't the whole jump, then any tick since the last may have been skipped.
   doze = if setting.last_doze is some(it) and it.from <= due - gain and it.from + gain == it.to {
@@ -140,7 +175,7 @@ pub fn Follower.advance(edit self, setting: Setting, now: Moment) -> List<Step> 
     Doze { from: @shown, to: due }
   }
 
-  before = if doze.from > @shown { @run_to(doze.from) } else { [] }
+  before = if doze.from > @shown { @run_to(doze.from, setting.alarm) } else { [] }
   @hurry = match @hurry {
     some(it) => Hurry {
       to: doze.to,
@@ -150,18 +185,19 @@ pub fn Follower.advance(edit self, setting: Setting, now: Moment) -> List<Step> 
     none => Hurry { to: doze.to, length: gain, began: doze.to }
   }
 
-  before + @run_to(due)
+  before + @run_to(due, setting.alarm)
 }
 
-fn Follower.run_to(edit self, due: Tick) -> List<Step> {
+fn Follower.run_to(edit self, due: Tick, alarm: Tick?) -> List<Step> {
   if @hurry is some(hurry) {
-    if due < hurry.latest_end() {
+    end = hurry.latest_end(alarm)
+    if due < end {
       if due - @shown > least_stride { return @skip_to(@shown + stride(due - @shown)) }
       @hurry = none
       return @step_to(due, is_heard: false)
     }
 
-    (@shown, @hurry) = (max(@shown, hurry.latest_end() - 1), none)
+    (@shown, @hurry) = (max(@shown, end - 1), none)
   }
 
   if due - @shown > most_lag { @skip_to(due) } else { @step_to(due, is_heard: true) }
