@@ -1,4 +1,5 @@
-import test_tabs { BoundingBox, css, open_blank_tab, open_tab }
+import test_tabs { BoundingBox, BrowserTab, css, open_blank_tab, open_tab }
+import ../world/stations { stations }
 
 with test_tabs
 
@@ -29,5 +30,35 @@ test "with all of the band shown on a phone, the scale has just the labels that 
   for width in [320, 340, 390] {
     tab.resize(width, 640)
     expect tab.texts(css(".scale > span")) == ["6,050", "6,100", "6,150", "6,200", "6,250"]
+  }
+}
+
+// The set is at its narrowest on the smallest phone, and just after each change of layout.
+const widths = [
+  320, 330, 345, 360, 369, 375, 390, 480, 560, 600, 620, 704, 705, 769, 1024, 1025, 1100, 1280,
+]
+
+fn expect_whole(tab: BrowserTab, parts: Str, within: Str) {
+  (frame, boxes) = (tab.bounding_box(css(within)), tab.bounding_boxes(css(parts)))
+  for i, box in boxes {
+    expect holds(frame, box)
+    expect not boxes[..i].any(other => other.overlaps(box))
+  }
+}
+
+test "at any width, no control or label of the set is cut off or lies over another" {
+  set_time_limit(120s)
+  tab = open_blank_tab()
+  if each(false, true) { tab.add_touch_screen() }
+  tab.visit("/")
+  signs = stations.map(it => "\{\"call_sign\":\"{it.call_sign}\",\"heard_at\":5}")
+  tab.store(:local, "night-dial.logbook", "\{\"cards\":[{signs.join(",")}]}")
+  tab.click("Show all")
+  for width in widths {
+    tab.resize(width, 640)
+    expect_whole(tab, ".set :is(button, input, .meter, .frequency)", ".set")
+    expect_whole(tab, ".face span", ".set")
+    expect_whole(tab, ".scale > *", ".scale")
+    expect tab.texts(css(".scale > span")).size >= 5 and not tab.overflows_horizontally(css("html"))
   }
 }
