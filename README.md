@@ -62,6 +62,8 @@ needs https or localhost.
 **The picture and the globe.**
 - With the dial free, the needle stays in the middle of the picture until you zoom nearly all the way
   out. With "Show all", the band fills the picture and stays still, so a drag moves the needle.
+- From 320 px up, every control of the set shows whole. So does each label on the scale with "Show all",
+  except that a narrow picture leaves out the two at its ends. At other zooms, labels fade at the edges.
 - A label on the globe moves round its pin to keep clear of the other labels and pins, and is left
   out if there's no room.
 

@@ -20,6 +20,7 @@
 
 .scale {
   position: relative;
+  container-type: inline-size;
   border-bottom: 1px solid #f0b55266;
   mask: linear-gradient(90deg, #0000 0.5rem, #000 2rem calc(100% - 2rem), #0000 calc(100% - 0.5rem));
 }
@@ -32,6 +33,13 @@
   background: linear-gradient(var(--amber) 0 0) bottom / 1px 0.45rem no-repeat;
   color: var(--amber);
   font: 0.7rem var(--mono);
+}
+
+/* Labels fade as they slide off, but the whole band stays still. Its ends are a 32nd of the way in. */
+.scale.whole { mask: none }
+
+@container (width < 36rem) {
+  .scale.whole span:is(:first-of-type, :last-of-type) { display: none }
 }
 
 .beyond {

@@ -134,7 +134,7 @@ view Strip(dial: Tuning) {
 }
 
 view Scale() {
-  <div class="scale" aria-hidden="true">
+  <div class="scale" class.whole={radio.dial.shows_all()} aria-hidden="true">
     <Tags/>
     for hz in radio.dial.marks(8) {
       <span style.left="{percent(hz)}%">{(hz / 1000).with_commas()}</span>

@@ -62,7 +62,7 @@
 
 .controls {
   display: grid;
-  grid-template-columns: 1fr auto 1fr;
+  grid-template-columns: 1fr auto minmax(0, 1fr);
   align-items: center;
   gap: 0.6rem 1rem;
   padding: 0.6rem 1rem;
@@ -76,7 +76,8 @@
 .hold[aria-pressed="true"] { background: var(--amber); color: var(--night); box-shadow: 0 0 14px #f0b55288 }
 
 .loudness { display: flex; align-items: center; justify-content: end; gap: 0.7rem; color: var(--dim) }
-.loudness input { width: 6.5rem }
+.loudness input { width: 6.5rem; min-width: 0 }
+.loudness > :not(.slider) { flex: none }
 .power { border-radius: 50% }
 .power[aria-pressed="true"] { color: var(--green); box-shadow: 0 0 0 1px var(--green), 0 0 14px #6fe0b066 }
 
@@ -94,7 +95,12 @@
 .meter .pointer { stroke: #c2260c; stroke-width: 1.8 }
 
 @media (max-width: 44rem) {
-  .controls { grid-template-columns: auto 1fr }
+  .controls { grid-template-columns: auto minmax(0, 1fr) }
   .tuner { grid-area: 1 / 1 / 2 / 3 }
   .meter { width: 7rem }
+}
+
+@media (max-width: 23rem) {
+  .controls { column-gap: 0.6rem; padding-inline: 0.6rem }
+  .tuner, .loudness { column-gap: 0.4rem }
 }

@@ -27,4 +27,6 @@
 
 @media (max-width: 23rem) {
   .dusk :global(svg) { display: none }
+  .dozes { gap: 0.5rem }
+  .masthead button { padding-inline: 0.5rem }
 }

@@ -23,6 +23,7 @@ pub view Tags() {
       <b
         class="tag"
         class.crowded={radio.dial.span > widest_on_phone}
+        class.packed={radio.dial.shows_all() and desk.log.has(id)}
         class.logged={desk.log.has(id)}
         style.left="{(100.0 * across).round_to(2)}%"
       >
