@@ -82,20 +82,19 @@ needs https or localhost.
   along. The long scale's lit window follows the picture. With "Show all", nothing slides.
 - Whatever is heard still appears in the picture. When any of the 4 kHz on each side of the needle is out
   of view, all of that is shown in a strip, which lies over the picture's edge on the needle's side.
-- Letting go slides the picture back to the needle in about a second, at the same zoom. A touch that began
-  or moved while the dial was held never tunes, even if the dial is let go before it ends.
+- Letting go slides the picture back to the needle in about a second, at the same zoom. A press on the
+  picture that began or moved while the dial was held never tunes, even if the dial is let go before it ends.
 - A frequency button in the handbook lets go and tunes, and so does "Wake me" if you have the station's
   card. Other dozes, practice tunes and the switch leave the dial held. Each tab has its own hold, which
   isn't saved.
 
-**Open for the owner.** The ticket for holding the dial lets the needle leave the picture, and the spec says
-that whatever is heard appears there. The strip keeps both, but covers about a tenth of the picture, or a
-fifth on a phone. The other way would be to stop the picture at the needle, which would rule out a close
-look at a neighbor.
-
 **Settled by the owner.**
 - A station is far if it's 4,000 km away or more. So Svalbard, at 3,112 km, can come through at noon.
 - The band follows the device's clock. If that's set back, the band repeats itself.
+- A sideways scroll, or a press on the long scale, that outlasts the hold can retune the set.
+- A browser that's killed can forget its latest dozes.
+- A hidden tab with the volume at 0 can stop taking notes down after some minutes.
+- P, kept down, works the switch at every repeat.
 - A fast whistle has one mark a row, so it may be dotted.
 - A save that can't be read starts afresh without a word. Cards come back from the spare logbook, unless
   none has been earned since that was introduced. Stamps have a spare too, and if a card is lost from
@@ -147,7 +146,7 @@ alone, so there's nothing that could pause.
   thousand years.
 - Only tested: that the air has what each station is sending just then, that a set that tunes away and
   back hears the same notes as one that stayed, and that the clock carries on while the page is hidden
-  or closed. A browser that's killed can forget its latest dozes.
+  or closed.
 
 **Falling up to ten seconds behind costs no note, and a doze gives none.**
 - Proved: a page that's awake and up to ten seconds behind is given every tick that it missed, to show and
@@ -186,6 +185,9 @@ the air. Even a tune that's played from the handbook goes through it.
 - Only tested: that the page's controls and glides change the frequency in no other way; how far a drag
   slides the picture; letting go, and what does; and that the sound, the notes, the cards and the stamps
   are the same while you look around.
+
+**Scrolling the page, or pressing a handbook button twice, never takes you off your station.** That's only
+tested, with emulated fingers, and so is what fits a narrow screen.
 
 **Identifying a station by its tune earns a card and a pin.**
 - Proved: listening takes a note down exactly when it's that note's moment in a call, from a readable

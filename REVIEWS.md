@@ -124,3 +124,8 @@ These went right:
   pinch whose first finger slid 12 px before the second landed left it at 6,161.1.
 - **Should P, held down, work the switch just once, as H does the hold?** It flips it at every repeat of
   the key, so a long press leaves the set on or off by chance.
+
+## Since these reviews
+
+The bugs above are fixed, apart from a press on the long scale that outlasts the hold. The owner has let that
+stay, and has settled every question. README.md says what holds now.
