@@ -70,7 +70,8 @@ needs https or localhost.
 **Fingers and double presses.**
 - A finger works the picture, the long scale or the volume once it has gone 20 px sideways, and further
   sideways than up or down, or else as it lifts from a tap or a shorter drag. If it scrolls the page first,
-  or a second finger lands anywhere, it changes nothing. A drag that the browser takes over is undone.
+  or a second finger lands anywhere, it changes nothing, and nor does a tap that stops a moving page. A drag
+  that the browser takes over is undone.
 - For half a second after a frequency button or "Wake me", a press within 32 px of that spot does nothing.
 
 **Holding the dial.**
@@ -242,7 +243,7 @@ tests what reaches the loudspeaker, so run `--scripts` after a change to state/s
 real time, and repeats a measurement that a busy machine may have spoiled, so it could miss a fault that
 comes and goes. test/crash.mjs earns a card and two stamps, kills Chromium and looks for them again.
 test/slow.mjs listens through a call while Chromium is slowed down or kept busy, and test/hidden.mjs skips
-to one in a hidden tab.
+to one in a hidden tab. test/fling.mjs flicks the page and catches it.
 
 The page uses Stet's look, icons, dialog, tabs, tooltips and shortcuts, extra/data_table,
 extra/gestures, and the buttons of extra/zoomable. It leaves out two parts that might have fitted.

@@ -13,18 +13,41 @@ pub fn count_fingers(event: PointerEvent) {
   @has_second_finger = not press.is_primary
 }
 
+var last_scrolled: MonotonicTime? = none
+
+task notice_scrolls {
+  loop {
+    await Window.wait_for(["scroll"])
+    @last_scrolled = Clock.monotonic()
+  }
+}
+
+task notice_ends_of_scrolls {
+  loop {
+    await Window.wait_for(["scrollend"])
+    @last_scrolled = none
+  }
+}
+
+// Not every browser says when a scroll has ended.
+fn is_page_moving() -> Bool {
+  @last_scrolled is some(time) and Clock.monotonic() - time < 300ms
+}
+
 type Phase = idle | undecided | working
 
 // Follows one control's pointer, from its press to its end.
 pub helper stroke() {
   var phase = Phase.idle
   var landing = (0.0, 0.0)
+  var stopped_page = false
 
   pub live works_control = @phase == :working
 
   pub fn press(event: PointerEvent) {
     @phase = if event.touch or event.pen { :undecided } else { :working }
     @landing = (event.client_x, event.client_y)
+    @stopped_page = is_page_moving()
   }
 
   pub fn move(event: PointerEvent) {
@@ -35,7 +58,7 @@ pub helper stroke() {
   // Returns whether it was a tap or a drag.
   pub fn lift(event: PointerEvent) -> Bool {
     (sideways, upright) = travel(event)
-    if upright < least_drag or sideways > upright { begin_working() }
+    if not @stopped_page and (upright < least_drag or sideways > upright) { begin_working() }
     end()
   }
 
