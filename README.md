@@ -45,7 +45,7 @@ needs https or localhost.
 **Falling behind.**
 - A page that's slow or stalls takes down the notes that it missed as it catches up, if it's no more than
   ten seconds behind. The exact limit is eleven, to allow for a late timer. Beyond that it skips to the
-  present, and those notes are lost. A drag doesn't put it behind, however long it goes on.
+  present, and those notes are lost. A drag costs no note, however long it goes on.
 - Nothing is taken down from the time that a doze skips, however short it is and whichever tab dozed. A tab
   knows of another's doze once the browser has told it, and after a stall it waits a tenth of a second for that.
 
@@ -151,9 +151,9 @@ alone, so there's nothing that could pause.
 
 **Falling up to ten seconds behind costs no note, and a doze gives none.**
 - Proved: a page that's awake and up to ten seconds behind is given every tick that it missed, to show and
-  to listen to. If there was one doze meanwhile, it's given every tick before that. It's never given a tick
-  to listen to that a doze it knows of skipped. If it has missed two dozes at once, or one from an earlier
-  release's tab, it listens to none of what it missed.
+  to listen to. If there was one doze meanwhile, it's given every tick before that. Once it knows of a doze, it's
+  given none of the skipped ticks to listen to, unless the device's clock is set back. If it has missed two
+  dozes at once, or one from an earlier release's tab, it listens to none of what it missed.
 - Only tested: that the page listens to just those ticks, and that it keeps looking at the clock while a drag
   holds up its timers and frames.
 - Measured by hand: a held picture that's dragged for twenty seconds, with Chromium slowed forty times,

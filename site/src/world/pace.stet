@@ -118,9 +118,16 @@ pub fn Follower.advance(edit self, setting: Setting, now: Moment) -> List<Step> 
       and if jump > 0 { hurry.to <= present } else { @hurry == old @hurry }
   }
 
-  // Nothing is heard until the tick that was dozed to, unless the device's clock is set back.
-  claim if old @hurry is some(hurry) and jump == 0 and present >= old @shown {
-    every step in result { not step.is_heard or step.tick >= hurry.to }
+  // Nothing is heard until the tick that was dozed to, even after a further doze, unless the
+  // device's clock is set back.
+  claim if old @hurry is some(hurry) and present >= old @shown {
+    earliest = if jump > 0 {
+      min(hurry.to, (old self).dozed_to(setting, present) else present)
+    } else {
+      hurry.to
+    }
+
+    every step in result { not step.is_heard or step.tick >= earliest }
   }
 
   // A page that's late to hear of a doze, however short, hears none of what it skipped. If it was
@@ -137,7 +144,9 @@ pub fn Follower.advance(edit self, setting: Setting, now: Moment) -> List<Step> 
       }
   } else {
     // After any other jump, such as two dozes at once, nothing before the present is heard.
-    jump <= 0 or every step in result { not step.is_heard or step.tick == present }
+    jump <= 0
+      or ((@hurry is none or @hurry?.to == present)
+        and every step in result { not step.is_heard or step.tick == present })
   }
 
   // A doze that stops short of the promised call is over a second before it, or as soon as it has
