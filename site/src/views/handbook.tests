@@ -134,7 +134,8 @@ test "Wake me tunes to a station whose card is held, and doesn't doze if the cal
   before = tab.stored(:local, "night-dial.clock")
   tab.click("Wake me for The Moth Lantern")
   expect tab.texts(css(".frequency b")) == ["6,181.0"]
-  expect tab.stored(:local, "night-dial.clock") == before
+  alarm = ",\"alarm\":{on_night(1, 21, 20)}}"
+  expect tab.stored(:local, "night-dial.clock") == before.map(it => it.replace("}", alarm))
 }
 
 test "Wake me is in sight without scrolling sideways, at any width" {
