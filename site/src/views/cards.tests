@@ -1,7 +1,35 @@
 import test_tabs { css, open_tab, wait }
-import ./helpers { hear_first_tune }
+import ../world/stations { stations }
+import ./helpers { hear_first_tune, on_night, open_with_cards, stamps_shown }
 
 with test_tabs
+
+// README.md gives this as its example.
+test "a first visit earns a card in seventeen seconds" {
+  set_time_limit(120s)
+  tab = open_tab("/")
+  tab.set_frame_rate(1)
+  expect tab.texts(css(".advice")) == [
+    "Switch the set on to take down its signature tune. Name the station, and it will send you a card.",
+  ]
+  tab.click("Switch on and listen")
+  wait(17s)
+  expect tab.texts(css(".choices .stamp"))
+    == ["Radio Karafuu", "Radio Meltemi", "The Monsoon Service", "Voice of the Salt Road"]
+  tab.click("It's Radio Karafuu")
+  expect tab.texts(css("dialog dl > * > *"))
+    == ["Heard on", "6,165 kHz", "Night 1", "21:21", "Distance", "7,363 km"]
+  expect stamps_shown(tab, "dialog") == ["Autumn"]
+}
+
+test "the twentieth card says good night" {
+  set_time_limit(120s)
+  others = stations.map(it => it.call_sign).filter(it => it != "KRF")
+  tab = open_with_cards(on_night(1, 21, 14), others)
+  wait(17s)
+  tab.click("It's Radio Karafuu")
+  expect tab.texts(css(".tally")) == ["You've logged every station on the dial. Good night."]
+}
 
 test "the card gives the time that the tune was heard, however late it's named" {
   set_time_limit(120s)

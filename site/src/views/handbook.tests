@@ -64,6 +64,16 @@ fn read(tab: BrowserTab, name: Str, part: Str) -> Text {
   tab.texts(css(in_row_of(name, part))).join("")
 }
 
+test "the handbook says why a station can't be made out, and when it next can" {
+  set_time_limit(120s)
+  (opened, name, outlook, call) = each(
+    (on_night(1, 17, 2), "Radio Karafuu", "Lost in daylight", "21 October 17:20"),
+    (on_night(1, 21, 14), "Radio Andorinha", "Skipping overhead", "22 October 08:00"),
+  )
+  tab = open_at(opened)
+  expect read(tab, name, ".status") == outlook and read(tab, name, "time") == call
+}
+
 test "the handbook can be sorted by next clear call, which moves on as each call begins" {
   set_time_limit(120s)
   tab = open_at(on_night(1, 21, 19))

@@ -1,9 +1,9 @@
 import json
-import test_tabs { BrowserTab, wait }
+import test_tabs { BrowserTab, css, wait }
 import ../state/device { DeviceClock }
 import ../world/pace { Setting }
 import ../world/ticks
-import ./helpers { StallingClock, notes_shown, on_night, open_at, put_clock_forward }
+import ./helpers { StallingClock, clock, notes_shown, on_night, open_at, put_clock_forward }
 
 with test_tabs
 with DeviceClock = StallingClock {}
@@ -39,6 +39,17 @@ test "a stall of up to ten seconds costs no note, wherever in it the call falls"
   wait(39ms)
   DeviceClock.lost += 10s
   wait(5s)
+  expect notes_shown(tab) == 10
+}
+
+test "a stall of twelve seconds costs its call, and not the next" {
+  set_time_limit(120s)
+  tab = open_before_call(13)
+  DeviceClock.lost += 12s
+  wait(1s)
+  expect clock(tab)[2] == "21:26" and notes_shown(tab) == 0
+  tab.click("Skip the wait")
+  wait(8s)
   expect notes_shown(tab) == 10
 }
 
@@ -87,4 +98,17 @@ test "a stall doesn't make a doze last any longer" {
   DeviceClock.lost += 10s
   wait(200ms)
   expect notes_shown(tab) == 10
+}
+
+test "the band repeats itself if the device's clock is set back" {
+  set_time_limit(120s)
+  tab = open_before_call(6 * ticks.per_minute)
+  wait(2s)
+  expect clock(tab)[2] == "21:15"
+  DeviceClock.lost -= 2m
+  wait(40ms)
+  expect clock(tab)[2] == "20:15"
+  wait(15s)
+  tab.click("It's Radio Karafuu")
+  expect tab.texts(css("dialog dd"))[1] == "20:21"
 }

@@ -1,6 +1,8 @@
 import test_tabs { BrowserTab, becomes_true, css, open_tab, role, wait }
 import ../state/device { DeviceClock }
-import ./helpers { StallingClock, hear_first_tune, notes_shown, put_clock_forward }
+import ./helpers {
+  StallingClock, hear_first_tune, notes_shown, on_night, open_with_cards, put_clock_forward,
+}
 
 with test_tabs
 
@@ -262,6 +264,12 @@ test "the notepad says which way a whistling station lies" {
   expect tab.has_text(css(".notepad"), "a little lower")
   tab.type("Tuning", "6173000")
   expect heading(tab) == "Between stations"
+}
+
+test "the notepad says when a station is too faint" {
+  set_time_limit(120s)
+  tab = open_with_cards(on_night(1, 17, 2), [])
+  expect heading(tab) == "Who is this?" and advice(tab) == "It's too faint to make out just now."
 }
 
 test "no call is promised from a station that's about to close" {

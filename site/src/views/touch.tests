@@ -64,6 +64,19 @@ test "a finger's tap or sideways drag tunes, however short the drag" {
   expect not has_scrolled(tab) and frequency(tab) == tuned
 }
 
+test "the volume follows a tap as it lifts, and a drag as it goes" {
+  set_time_limit(120s)
+  tab = open_on_phone()
+  box = tab.bounding_box("Volume")
+  tab.finger_down("Volume", 1.0, box.height / 2.0)
+  expect tab.value("Volume") == "70"
+  tab.finger_up()
+  expect tab.value("Volume") == "0"
+  tab.finger_down("Volume", 1.0, box.height / 2.0)
+  tab.finger_move("Volume", box.width - 1.0, box.height / 2.0)
+  expect tab.value("Volume") == "100" and frequency(tab) == "6,165.0"
+}
+
 fn settings(tab: BrowserTab) -> List<Text> {
   [frequency(tab), tab.value("Tuning"), tab.value("Volume")]
 }
