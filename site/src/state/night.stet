@@ -41,16 +41,16 @@ pub fn begin() {
 }
 
 // This starts from the newest saved setting, since a frozen tab may have missed another's doze.
-pub fn skip_to(tick: Tick) {
+pub fn doze_to(tick: Tick) {
   moment = device.now()
-  @setting.change(it => it.skip_to(tick, moment))
+  @setting.change(it => it.doze_to(tick, moment))
 }
 
 // Dozes to a tick before a call, and has any doze that's under way end in time for that call too.
-pub fn wake_for(call: Tick, doze_to: Tick) {
+pub fn wake_for(call: Tick, to: Tick) {
   moment = device.now()
   @setting.change(it => {
-    it.skip_to(doze_to, moment)
+    it.doze_to(to, moment)
     it.alarm = call
   })
 }

@@ -63,10 +63,10 @@ test "a doze in an earlier release's tab takes nothing down, however short it is
   expect notes_shown(tab) == notes
 }
 
-fn doze_in_another_tab(tab: BrowserTab, to: Int, now: Moment) {
+fn doze_in_another_tab(tab: BrowserTab, to: Int, moment: Moment) {
   saved = tab.stored(:local, "night-dial.clock") else panic("the clock is saved")
   var setting = json.try_decode<Setting>(saved) else panic("the clock can be read")
-  setting.skip_to(to, now)
+  setting.doze_to(to, moment)
   tab.store(:local, "night-dial.clock", json.encode(setting))
 }
 

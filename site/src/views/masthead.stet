@@ -8,7 +8,7 @@ import ../world/ticks
 // This goes on from any doze that's under way, as the other buttons do.
 fn sleep_until_dusk() {
   due = night.due()
-  if earth.is_day_at_home(due) { night.skip_to(earth.dusk_after(due)) }
+  if earth.is_day_at_home(due) { night.doze_to(earth.dusk_after(due)) }
 }
 
 pub view Masthead() {
@@ -32,10 +32,10 @@ pub view Masthead() {
       </button>
     }
     <div class="dozes">
-      <button on.click={night.skip_to(night.due() + ticks.per_hour)}>
+      <button on.click={night.doze_to(night.due() + ticks.per_hour)}>
         <Icon name={icons.moon}/>"Doze an hour"
       </button>
-      <button on.click={night.skip_to(night.due() + 30 * ticks.per_day)}>
+      <button on.click={night.doze_to(night.due() + 30 * ticks.per_day)}>
         <Icon name={icons.calendar_days}/>"Sleep a month"
       </button>
     </div>

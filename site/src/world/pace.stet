@@ -9,8 +9,16 @@ const first_evening = ticks.at(21, 14)
 // already due, since a hidden tab may get only one a second.
 const most_lag = 11 * ticks.per_second
 
-// A hurry skips at least this many ticks at a time.
+// Each stride of a hurry covers one part in this many of what's left, so that the picture slows as
+// it arrives. At that rate an hour's doze takes a little over a second.
+const stride_parts = 12
+
+// A hurry skips at least this many ticks at a time, or it would crawl at the end.
 const least_stride = 2 * ticks.per_second
+
+// "Skip the wait" lands just two seconds before its call, so a doze to the very next call has to be
+// over sooner than others. This lies between that doze's twenty minutes and "Doze an hour".
+const longest_short_doze = ticks.at(0, 30)
 
 // This is over a thousand real years.
 const most_lead = 999_999_999_999
@@ -35,21 +43,23 @@ pub fn Setting.new(first_visit: Moment) -> Setting {
 
 pub fn Setting.tick_at(self, moment: Moment) -> Tick { real_tick(moment) + @lead }
 
-pub fn Setting.skip_to(edit self, tick: Tick, now: Moment) {
+pub fn Setting.doze_to(edit self, tick: Tick, moment: Moment) {
   // Time only goes forward, so a tick that has already passed changes nothing.
-  spec furthest = real_tick(now) + 999_999_999_999
-  claim @tick_at(now) == max(min(tick, furthest), (old self).tick_at(now))
+  spec furthest = real_tick(moment) + 999_999_999_999
+  claim @tick_at(moment) == max(min(tick, furthest), (old self).tick_at(moment))
   claim never panics
 
   // The saved doze is just the ticks that were skipped.
   claim if @lead == old @lead {
     @last_doze == old @last_doze
   } else {
-    @last_doze == Doze { from: (old self).tick_at(now), to: @tick_at(now) }
+    @last_doze == Doze { from: (old self).tick_at(moment), to: @tick_at(moment) }
   }
 
-  doze = Doze { from: @tick_at(now), to: tick.clamp(@tick_at(now), real_tick(now) + most_lead) }
-  @lead = doze.to - real_tick(now)
+  from = @tick_at(moment)
+  doze = Doze { from, to: tick.clamp(from, real_tick(moment) + most_lead) }
+
+  @lead = doze.to - real_tick(moment)
   if doze.to > doze.from { @last_doze = doze }
 }
 
@@ -60,9 +70,14 @@ pub data Step { tick: Tick, is_heard: Bool }
 // `to`. The real moment when it set off is `began`, as the clock now counts.
 data Hurry { to: Tick, length: Int, began: Tick } where began <= to
 
+// A further doze lengthens the hurry, which still counts its time from when it first set off.
+fn Hurry.extended(self, to: Tick, gain: Int) -> Hurry {
+  Hurry { to, length: @length + gain, began: min(@began + gain, to) }
+}
+
 // When the listener wakes, even if the picture hasn't caught up or the page isn't running.
 fn Hurry.latest_end(self, alarm: Tick?) -> Tick {
-  var end = @began + ticks.per_second * (if @length <= ticks.at(0, 30) { 1 } else { 3 })
+  var end = @began + ticks.per_second * (if @length <= longest_short_doze { 1 } else { 3 })
 
   // The second lets the sound come back before the first note.
   if alarm is some(call) and call >= @to { end = min(end, call - ticks.per_second) }
@@ -73,8 +88,8 @@ fn Hurry.latest_end(self, alarm: Tick?) -> Tick {
 // jumps, and tells the two apart by the clock's lead, which only a doze changes.
 pub type Follower { pub readonly shown: Tick, pub readonly lead: Int, hurry: Hurry? = none }
 
-pub fn Follower.new(setting: Setting, now: Moment) -> Follower {
-  Follower { shown: setting.tick_at(now), lead: setting.lead }
+pub fn Follower.new(setting: Setting, moment: Moment) -> Follower {
+  Follower { shown: setting.tick_at(moment), lead: setting.lead }
 }
 
 pub fn Follower.is_hurrying(self) -> Bool { @hurry is not none }
@@ -91,8 +106,8 @@ spec fn Follower.dozed_to(self, setting: Setting, present: Int) -> Tick? {
 }
 
 // Returns the ticks to show next.
-pub fn Follower.advance(edit self, setting: Setting, now: Moment) -> List<Step> {
-  spec present = setting.tick_at(now)
+pub fn Follower.advance(edit self, setting: Setting, moment: Moment) -> List<Step> {
+  spec present = setting.tick_at(moment)
   spec jump = setting.lead - old @lead
 
   // The picture never runs ahead of the clock, and never stalls while it's behind.
@@ -167,9 +182,11 @@ pub fn Follower.advance(edit self, setting: Setting, now: Moment) -> List<Step> 
     }
   }
 
-  due = setting.tick_at(now)
+  due = setting.tick_at(moment)
   gain = setting.lead - @lead
   @lead = setting.lead
+
+  // The device's clock has been set back, and the band goes with it.
   if due < @shown {
     (@shown, @hurry) = (due, none)
     return [Step { tick: due, is_heard: gain <= 0 }]
@@ -177,47 +194,51 @@ pub fn Follower.advance(edit self, setting: Setting, now: Moment) -> List<Step> 
 
   if gain <= 0 { return @run_to(due, setting.alarm) }
 
-  // If the saved doze isn't the whole jump, then any tick since the last may have been skipped.
-  doze = if setting.last_doze is some(it) and it.from <= due - gain and it.from + gain == it.to {
+  doze = @missed_doze(setting, gain, due)
+  before = if doze.from > @shown { @run_to(doze.from, setting.alarm) } else { [] }
+  @hurry_to(doze.to, gain)
+  before + @run_to(due, setting.alarm)
+}
+
+// The ticks that were skipped as the clock's lead grew by `gain`. If the saved doze isn't the whole
+// of that jump, then any tick since the last one shown may have been.
+fn Follower.missed_doze(self, setting: Setting, gain: Int, due: Tick) -> Doze {
+  if setting.last_doze is some(it) and it.from <= due - gain and it.from + gain == it.to {
     it
   } else {
     Doze { from: @shown, to: due }
   }
-
-  before = if doze.from > @shown { @run_to(doze.from, setting.alarm) } else { [] }
-  @hurry = match @hurry {
-    some(it) => Hurry {
-      to: doze.to,
-      length: it.length + gain,
-      began: min(it.began + gain, doze.to),
-    }
-    none => Hurry { to: doze.to, length: gain, began: doze.to }
-  }
-
-  before + @run_to(due, setting.alarm)
 }
 
+fn Follower.hurry_to(edit self, to: Tick, gain: Int) {
+  @hurry = match @hurry {
+    some(hurry) => hurry.extended(to, gain)
+    none => Hurry { to, length: gain, began: to }
+  }
+}
+
+// Moves toward `due`, across a stretch in which the clock hasn't jumped.
 fn Follower.run_to(edit self, due: Tick, alarm: Tick?) -> List<Step> {
   if @hurry is some(hurry) {
     end = hurry.latest_end(alarm)
     if due < end {
-      if due - @shown > least_stride { return @skip_to(@shown + stride(due - @shown)) }
+      if due - @shown > least_stride { return @show_only(@shown + stride(due - @shown)) }
       @hurry = none
-      return @step_to(due, is_heard: false)
+      return @show_each_to(due, is_heard: false)
     }
 
     (@shown, @hurry) = (max(@shown, end - 1), none)
   }
 
-  if due - @shown > most_lag { @skip_to(due) } else { @step_to(due, is_heard: true) }
+  if due - @shown > most_lag { @show_only(due) } else { @show_each_to(due, is_heard: true) }
 }
 
-fn Follower.skip_to(edit self, tick: Tick) -> List<Step> {
+fn Follower.show_only(edit self, tick: Tick) -> List<Step> {
   @shown = tick
   [Step { tick, is_heard: false }]
 }
 
-fn Follower.step_to(edit self, tick: Tick, is_heard: Bool) -> List<Step> {
+fn Follower.show_each_to(edit self, tick: Tick, is_heard: Bool) -> List<Step> {
   first = replace(edit @shown, tick) + 1
   List.filled_by(tick + 1 - first, i => Step { tick: first + i, is_heard })
 }
@@ -225,5 +246,6 @@ fn Follower.step_to(edit self, tick: Tick, is_heard: Bool) -> List<Step> {
 // A long hurry goes by whole days, or the page would flash between day and night.
 fn stride(behind: Int) -> Int {
   days = behind / ticks.per_day
-  if days >= 2 { max(1, days / 12) * ticks.per_day } else { max(least_stride, behind / 12) }
+  if days >= 2 { return max(1, days / stride_parts) * ticks.per_day }
+  max(least_stride, behind / stride_parts)
 }

@@ -9,7 +9,7 @@ fn heard(steps: [Step]) -> List<Tick> { steps.filter(it => it.is_heard).map(it =
 
 fn dozed_to(tick: Tick) -> Setting {
   var setting = Setting { lead: 0 }
-  setting.skip_to(tick, moment(10))
+  setting.doze_to(tick, moment(10))
   setting
 }
 
@@ -64,11 +64,11 @@ test "a skip to the next call ends after a second, and a longer doze after three
 test "a second doze doesn't put off the end of the first" {
   var follower = at_ten(), setting = dozed_to(12_000_000)
   _ = follower.advance(setting, moment(10))
-  setting.skip_to(24_000_000, moment(80))
+  setting.doze_to(24_000_000, moment(80))
   expect heard(follower.advance(setting, moment(85))) == [24_000_005]
 }
 
 test "the first evening begins at 21:14, and an hour takes two minutes" {
-  now = Clock.now()
-  expect ticks.clock_text(Setting(now).tick_at(now + 2m)) == "22:14"
+  opened = Clock.now()
+  expect ticks.clock_text(Setting(opened).tick_at(opened + 2m)) == "22:14"
 }
