@@ -1,5 +1,6 @@
 import test_tabs { css, open_tab, wait }
 import ./views/helpers { clock, on_night, open_at, put_clock_forward, reopen_at }
+import ./world/ticks
 
 with test_tabs
 

@@ -48,31 +48,31 @@ pub live subject: StationId? = match radio.locked {
   none => @log.next_to_name(@pad, @last_heard)
 }
 
-pub fn listen(now: Air, needle: Hz) {
-  id = hearing.locked_station(now, needle) else return
+pub fn listen(air: Air, needle: Hz) {
+  id = hearing.locked_station(air, needle) else return
   @last_heard = id
-  if @stamps.is_owed(@log, id, calendar.season_of(now.tick)) { listen_for_stamp(id, now, needle) }
+  if @stamps.is_owed(@log, id, calendar.season_of(air.tick)) { listen_for_stamp(id, air, needle) }
   if @pad.is_whole(id) { return }
 
   // Most ticks bring no new note, and needn't be saved. If another tab's save overwrites this one,
   // the note is new again at the next tick.
   var after = copy @pad
-  after.listen(now, needle)
+  after.listen(air, needle)
   if after == @pad { return }
-  @saved_pad.change(it => it.listen(now, needle))
+  @saved_pad.change(it => it.listen(air, needle))
   if @pad.is_whole(id) and @mistake?.report.heard == id { @mistake = none }
 }
 
-fn listen_for_stamp(id: StationId, now: Air, needle: Hz) {
-  before = @call_notes.of_call(now.tick)
+fn listen_for_stamp(id: StationId, air: Air, needle: Hz) {
+  before = @call_notes.of_call(air.tick)
   var heard = copy before
-  heard.listen(now, needle)
+  heard.listen(air, needle)
   @own_call_notes = heard
   if heard != before {
-    @saved_call_notes.change(it => it = heard.joined(it).of_call(now.tick))
+    @saved_call_notes.change(it => it = heard.joined(it).of_call(air.tick))
   }
 
-  if @stamps.earned_by(@log, heard, id, now.tick) is some(stamp) { keep(stamp) }
+  if @stamps.earned_by(@log, heard, id, air.tick) is some(stamp) { keep(stamp) }
 }
 
 // A wrong name costs the notes, so that guessing is slower than listening.

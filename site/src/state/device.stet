@@ -10,4 +10,4 @@ pub RealClock is DeviceClock {
   fn reading(self, real: Moment) -> Moment { real }
 }
 
-pub fn now() -> Moment { DeviceClock.reading(Clock.now()) }
+pub fn moment() -> Moment { DeviceClock.reading(Clock.now()) }

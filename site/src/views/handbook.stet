@@ -16,7 +16,7 @@ import ./play_button { PlayButton }
 // The handbook gives a frequency only to within this, until the station has been identified.
 const rough_khz = 50
 
-live noon = forecast.last_noon(night.goal)
+live noon = forecast.last_noon(night.due_at_last_look)
 
 pub data Entry {
   id: Int,

@@ -145,7 +145,7 @@ view Advice(id: StationId) {
   } else if stations[id].outlook(@call) != :clear {
     <p class="advice">"It will be gone before it calls again. The handbook has its hours."</p>
   } else {
-    seconds = (@call - night.goal).ceil_div(ticks.per_second)
+    seconds = (@call - night.due_at_last_look).ceil_div(ticks.per_second)
     <p class="advice">
       "It plays its signature tune at {ticks.clock_text(@call)}, in {seconds.with_noun("second", "seconds")}."
     </p>
