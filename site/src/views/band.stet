@@ -14,6 +14,21 @@ const click_slack = 16.0
 const drag_slack = 7.0
 
 type Gesture = press | drag | pinch
+type Effect = zoom | look | tune | nothing
+
+table effect_of_move(gesture: Gesture, is_held: Bool, has_met_hold: Bool) -> Effect {
+  // Fingers never pinch evenly or lift together, so a pinch that panned would lose the station.
+  :pinch | _     | _     => :zoom
+  _      | true  | _     => :look
+  // Letting go mustn't retune, so what's left of a gesture on a held dial doesn't turn a free one.
+  _      | false | true  => :nothing
+  _      | false | false => :tune
+}
+
+// With all of the band in view there's nothing to slide, so a free needle follows the pointer.
+fn drag_by(fraction: F64) {
+  radio.slide(if radio.dial.shows_all() { -fraction } else { fraction })
+}
 
 fn turn_wheel(event: PointerEvent) {
   motion = gestures.wheel(event)
@@ -28,66 +43,57 @@ fn settle_near(across: F64, slack: F64) {
   radio.settle_near(radio.dial.hz_at(across), (slack * F64(radio.dial.span)).to_int_clamped())
 }
 
-fn percent(hz: Int) -> F64 {
+fn percent_across_picture(hz: Int) -> F64 {
   (radio.dial.across(hz) * 100.0).clamp(0.0, 100.0).round_to(2)
 }
 
 pub view Band() {
   var pointers = gestures.Pointers.new()
   var gesture = Gesture.press
-  live stroke = touch.stroke()
-  var hz_at_press = 0
 
-  // The pixels that the band has yet to slide, while a drag may still be a scroll or a pinch.
-  var held_back = 0.0
+  // Whether the dial was held as this gesture began, or at any of its moves.
+  var has_met_hold = false
 
-  // Letting go mustn't retune, so what's left of a gesture on a held dial doesn't turn a free one.
-  var is_only_looking = false
+  live stroke = touch.stroke<F64>(
+    on.move: drag_by(value),
+    on.undo: if not @has_met_hold { radio.turn_to(value) },
+  )
 
   fn press(event: PointerEvent) {
     @gesture = if @pointers.count() == 0 { :press } else { :pinch }
-    if @gesture == :press { @is_only_looking = radio.dial.is_held }
+    if @gesture == :press { @has_met_hold = radio.dial.is_held }
     if event.button == 0 { @pointers.press(event) }
-    @stroke.press(event)
-    (@hz_at_press, @held_back) = (radio.dial.hz, 0.0)
+    @stroke.press(event, radio.dial.hz)
   }
 
   fn move(event: PointerEvent) {
     motion = @pointers.move(event) else return
-    @stroke.move(event)
-    if radio.dial.is_held { @is_only_looking = true }
-
-    // Fingers never pinch evenly or lift together, so a pinch that panned would lose the station.
-    if @gesture == :pinch {
-      radio.zoom(motion.scale)
-    } else if radio.dial.is_held or not @is_only_looking {
-      @gesture = :drag
-      @held_back += motion.dx
-      if radio.dial.is_held or @stroke.works_control { slide(event.width) }
+    if @gesture == :press { @gesture = :drag }
+    if radio.dial.is_held { @has_met_hold = true }
+    dragged = (@stroke.held_back else 0.0) + motion.dx / event.width
+    match effect_of_move(@gesture, radio.dial.is_held, @has_met_hold) {
+      :zoom => radio.zoom(motion.scale)
+      :look => @stroke.offer(dragged, needs_no_wait: true)
+      :tune => @stroke.offer(dragged)
+      :nothing => {}
     }
-  }
 
-  // With all of the band in view there's nothing to slide, so a free needle follows the pointer.
-  fn slide(width: F64) {
-    radio.slide((if radio.dial.shows_all() { -@held_back } else { @held_back }) / width)
-    @held_back = 0.0
+    @stroke.follow(event)
   }
 
   fn lift(event: PointerEvent) {
     is_click = @pointers.lift(event)
-    if not @stroke.lift(event) or @is_only_looking { return }
+    if not @stroke.lift(event) or @has_met_hold { return }
     if is_click {
       settle_near(event.x / event.width, click_slack / event.width)
     } else if @gesture == :drag {
-      if @held_back != 0.0 { slide(event.width) }
       settle_near(radio.dial.across(radio.dial.hz), drag_slack / event.width)
     }
   }
 
-  // The browser has taken the touch over, so it wasn't a drag after all.
   fn cancel(event: PointerEvent) {
     @pointers.cancel(event)
-    if @stroke.end() and not @is_only_looking { radio.turn_to(@hz_at_press) }
+    @stroke.cancel()
   }
 
   <div class="band">
@@ -101,8 +107,8 @@ pub view Band() {
     >
       <Scale/>
       <Waterfall/>
-      <div class="beyond" style.left="0" style.width="{percent(lowest_hz)}%"></div>
-      <div class="beyond" style.left="{percent(highest_hz)}%" style.right="0"></div>
+      <div class="beyond" style.left="0" style.width="{percent_across_picture(lowest_hz)}%"></div>
+      <div class="beyond" style.left="{percent_across_picture(highest_hz)}%" style.right="0"></div>
       <Needle dial={radio.dial}/>
       if radio.dial.strip() is some(dial) { <Strip dial={dial}/> }
     </div>
@@ -137,7 +143,7 @@ view Scale() {
   <div class="scale" class.whole={radio.dial.shows_all()} aria-hidden="true">
     <Tags/>
     for hz in radio.dial.marks(8) {
-      <span style.left="{percent(hz)}%">{(hz / 1000).with_commas()}</span>
+      <span style.left="{percent_across_picture(hz)}%">{(hz / 1000).with_commas()}</span>
     }
   </div>
 }

@@ -10,7 +10,7 @@ import ../state/speaker
 import ../state/touch
 import ../world/stations { stations }
 
-fn percent(hz: Int) -> F64 {
+fn percent_along_band(hz: Int) -> F64 {
   (100.0 * F64(hz - lowest_hz) / F64(highest_hz - lowest_hz)).clamp(0.0, 100.0).round_to(2)
 }
 
@@ -19,15 +19,15 @@ pub view WholeBand() {
     <div class="face" aria-hidden="true">
       <div
         class="window"
-        style.left="{percent(radio.dial.hz_at(0.0))}%"
-        style.right="{100.0 - percent(radio.dial.hz_at(1.0))}%"
+        style.left="{percent_along_band(radio.dial.hz_at(0.0))}%"
+        style.right="{100.0 - percent_along_band(radio.dial.hz_at(1.0))}%"
       ></div>
       for hz in lowest_hz..=highest_hz by 50_000 {
-        <span style.left="{percent(hz)}%">{(hz / 1000).with_commas()}</span>
+        <span style.left="{percent_along_band(hz)}%">{(hz / 1000).with_commas()}</span>
       }
       for id in seeking.arriving(night.latest) {
         <i
-          style.left="{percent(stations[id].hz())}%"
+          style.left="{percent_along_band(stations[id].hz())}%"
           style.width="{4 + night.latest.strengths[id] / 12}px"
         ></i>
       }
@@ -98,41 +98,20 @@ pub view Controls() {
 
 // The browser's slider jumps to a finger as it lands. This one waits to see what the finger does.
 view Slider(position: Int, on.slide: Int, on.release, ...input) {
-  live stroke = touch.stroke()
-  var position_at_press = 0
-  var held_back: Int? = none
+  live stroke = touch.stroke<Int>(on.move: on.slide(value), on.undo: on.slide(value))
 
   // The browser slides for as long as a finger is down, even one that has no pointer.
   var is_touched = false
 
-  fn press(event: PointerEvent) {
-    @stroke.press(event)
-    (@position_at_press, @held_back) = (position, none)
-  }
-
-  fn pass_on() {
-    if @held_back.take() is some(next) { on.slide(next) }
-  }
-
   // An element that heard both the press and the moves would take the mouse from the thumb.
-  <span class="slider" on.pointerdown={press(event)}>
+  <span class="slider" on.pointerdown={@stroke.press(event, position)}>
     <input
       type="range"
       value={position}
-      on.input={
-        @held_back = value
-        if @stroke.works_control or not @is_touched { pass_on() }
-      }
-      on.pointermove={
-        @stroke.move(event)
-        if @stroke.works_control { pass_on() }
-      }
-      on.pointerup={
-        if not @stroke.lift(event) { return }
-        pass_on()
-        on.release()
-      }
-      on.pointercancel={if @stroke.end() { on.slide(@position_at_press) }}
+      on.input={@stroke.offer(value, needs_no_wait: not @is_touched)}
+      on.pointermove={@stroke.follow(event)}
+      on.pointerup={if @stroke.lift(event) { on.release() }}
+      on.pointercancel={@stroke.cancel()}
       on.touchstart={@is_touched = true}
       on.touchend={@is_touched = false}
       on.touchcancel={@is_touched = false}
