@@ -1,6 +1,7 @@
 // The cards that stations send to those who identify them.
 import icons { Icon }
 import widgets/dialog
+import ../state/album
 import ../state/desk
 import ../world/calendar { Season }
 import ../world/stations { StationId, station_count, station_ids, stations }
@@ -32,7 +33,7 @@ view CardFace(id: StationId, heard_at: Tick) {
 
 pub view CardInHand() {
   id = desk.card_in_hand else return
-  card = desk.log.card_from(id) else return
+  card = album.log.card_from(id) else return
 
   <dialog.Dialog
     class="in-hand"
@@ -42,10 +43,10 @@ pub view CardInHand() {
     <div class="slot"><CardFace id={id} heard_at={card.heard_at}/></div>
     <footer>
       <p class="tally">
-        if desk.card_count == station_count {
+        if album.card_count == station_count {
           "You've logged every station on the dial. Good night."
         } else {
-          "{desk.card_count} of {station_count} stations pinned on your globe"
+          "{album.card_count} of {station_count} stations pinned on your globe"
         }
       </p>
       <button on.click={Window.print()}><Icon name={icons.printer}/>"Print"</button>
@@ -56,16 +57,16 @@ pub view CardInHand() {
 
 pub view Album() {
   <p class="stamp-count">
-    "{desk.stamps.count(desk.log)} of {station_count * Season.all.size} stamps"
+    "{album.stamps.count(album.log)} of {station_count * Season.all.size} stamps"
   </p>
-  if desk.card_count == 0 {
+  if album.card_count == 0 {
     <p class="empty">
       "No cards yet. Stay on a station through its signature tune, and then name it."
     </p>
   }
   <div class="album">
     for id in station_ids {
-      card = desk.log.card_from(id) else continue
+      card = album.log.card_from(id) else continue
       <div class="slot">
         <CardFace id={id} heard_at={card.heard_at}/>
         <button

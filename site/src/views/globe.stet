@@ -5,6 +5,7 @@ import ../globe/labels { Spot }
 import ../globe/land
 import ../globe/viewpoint { Camera, Viewpoint }
 import ../receiver/seeking
+import ../state/album
 import ../state/desk
 import ../state/keys
 import ../state/night
@@ -24,7 +25,7 @@ pub view Globe() {
   var is_turning_by_itself = false
   live camera = @seen_from.camera()
   live minute = ticks.start_of_minute(night.now)
-  live pinned = station_ids.filter(id => desk.log.has(id))
+  live pinned = station_ids.filter(id => album.log.has(id))
 
   task turn_to_station {
     restart on desk.subject

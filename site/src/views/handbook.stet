@@ -2,7 +2,7 @@
 import fields
 import extra/data_table { column }
 import ../broadcast/planning
-import ../state/desk
+import ../state/album
 import ../state/night
 import ../state/radio
 import ../world/calendar
@@ -32,7 +32,7 @@ pub Entry is fields.Fields
 
 fn entry_for(id: StationId, outlook: Str, next_call: Tick?) -> Entry {
   station = stations[id]
-  khz = if desk.log.has(id) { station.khz } else { station.khz / rough_khz * rough_khz }
+  khz = if album.log.has(id) { station.khz } else { station.khz / rough_khz * rough_khz }
   Entry {
     id,
     name: station.name,
@@ -75,13 +75,13 @@ view Cell(id: StationId, entry: Entry, field: Str) {
   match field {
     "name" => <div class="name">
       <b>{entry.name}</b><small>"{stations[id].place} · {stations[id].about}"</small>
-      if desk.stamps.is_owed(desk.log, id, night.season) {
+      if album.stamps.is_owed(album.log, id, night.season) {
         <small class="owed">"Owes its {night.season.name} stamp"</small>
       }
     </div>
     "tune" => <PlayButton id={id}/>
     "km" => "{entry.km.with_commas()} km"
-    "khz" if desk.log.has(id) => <button
+    "khz" if album.log.has(id) => <button
       class="small"
       aria-label="Tune to {entry.name}"
       on.click={tune_to(id, event)}
@@ -126,7 +126,7 @@ fn wake_for(id: StationId, call: Tick, click: PointerEvent) {
   night.wake_for(call, planning.waking_time(call))
 
   // A glide would stop short if the tab were hidden during the doze.
-  if desk.log.has(id) {
+  if album.log.has(id) {
     radio.let_go()
     radio.turn_to(stations[id].hz())
   }

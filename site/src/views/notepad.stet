@@ -5,8 +5,10 @@ import ../broadcast/calls
 import ../broadcast/planning
 import ../receiver/seeking
 import ../receiver/tuning { reach_hz }
+import ../state/album
 import ../state/desk
 import ../state/night
+import ../state/pad
 import ../state/radio
 import ../state/speaker
 import ../world/calendar
@@ -29,14 +31,14 @@ pub view Notepad() {
       />
     }
     <div class="news" role="status">
-      for id in desk.stamps.just_given(night.now) {
+      for id in album.stamps.just_given(night.now) {
         <p>"New stamp: {night.season.name}, from {stations[id].name}."</p>
       }
     </div>
     match desk.subject {
       none => <BetweenStations/>
-      some(id) if desk.log.has(id) => <Known id={id}/>
-      some(id) if desk.pad.is_whole(id) => <Choices key={id} id={id}/>
+      some(id) if album.log.has(id) => <Known id={id}/>
+      some(id) if pad.card_notes.is_whole(id) => <Choices key={id} id={id}/>
       some(id) => <Unknown id={id}/>
     }
   </section>
@@ -68,7 +70,7 @@ view Known(id: StationId) {
   <p class="facts">"{@station.place} · {@station.km().with_commas()} km"<Echo id={id}/></p>
   <WholeTune tune={@station.signature}/>
   <p>"{@station.about}. On the air {@station.hours_text()}."</p>
-  if desk.stamps.is_owed(desk.log, id, night.season) {
+  if album.stamps.is_owed(album.log, id, night.season) {
     <OwedStamp id={id}/>
   } else {
     <CardButton id={id}/>
@@ -84,7 +86,7 @@ view OwedStamp(id: StationId) {
   live is_next = @next_call == night.last_call + calls.interval
   live is_on_course = speaker.setup.plays_band_at(night.now)
     and calls.note_at(stations[id], night.now) is some(position)
-    and desk.call_notes.of_call(night.now).taken_from(id).size > position
+    and pad.stamp_notes.of_call(night.now).taken_from(id).size > position
 
   <p class="owed">"It owes you its {night.season.name} stamp."</p>
   if @is_on_course {
@@ -122,7 +124,7 @@ view Echo(id: StationId) {
 view Unknown(id: StationId) {
   <h2>"Who is this?"</h2>
   <p class="facts">"{stations[id].khz.with_commas()} kHz"<Echo id={id}/></p>
-  <Staff tune={stations[id].signature} notes={desk.pad.taken_from(id)}/>
+  <Staff tune={stations[id].signature} notes={pad.card_notes.taken_from(id)}/>
   if desk.mistake?.report is some(report) and report.heard == id {
     <Refusal tune="That" named={report.named}/>
   }
@@ -157,7 +159,7 @@ view Choices(id: StationId) {
   <h2>"Whose tune was that?"</h2>
   <WholeTune tune={stations[id].signature}/>
   <ul class="choices">
-    for choice in desk.log.choices(id) {
+    for choice in album.log.choices(id) {
       station = stations[choice]
       <li>
         <PlayButton id={choice}/>

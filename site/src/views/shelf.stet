@@ -1,6 +1,6 @@
 // What's kept under the set.
 import widgets/tabs
-import ../state/desk
+import ../state/album
 import ../state/keys
 import ../world/stations { station_count }
 import ./cards { Album }
@@ -12,7 +12,7 @@ type Book = handbook | cards | guide
 fn title(book: Book) -> Text {
   match book {
     :handbook => "Handbook"
-    :cards => "Cards, {desk.card_count} of {station_count}"
+    :cards => "Cards, {album.card_count} of {station_count}"
     :guide => "How to listen"
   }
 }

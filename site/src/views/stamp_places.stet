@@ -1,6 +1,6 @@
 // The four places on a card for its season stamps.
 import icons { Drawing, Icon }
-import ../state/desk
+import ../state/album
 import ../world/calendar { Season }
 import ../world/stations { StationId }
 
@@ -14,7 +14,7 @@ table emblem(season: Season) -> Drawing {
 pub view StampPlaces(id: StationId) {
   <ul class="places" aria-label="Season stamps">
     for season in Season.all {
-      is_stamped = desk.stamps.has(desk.log, id, season)
+      is_stamped = album.stamps.has(album.log, id, season)
       <li
         class="place-{season.name}"
         class.stamped={is_stamped}

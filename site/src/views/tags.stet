@@ -1,6 +1,6 @@
 // A label above each station in the picture.
 import ../receiver/seeking
-import ../state/desk
+import ../state/album
 import ../state/night
 import ../state/radio
 import ../world/stations { StationId, stations }
@@ -12,7 +12,7 @@ const widest_with_names = 50_000
 const widest_on_phone = 130_000
 
 fn label(id: StationId) -> Text {
-  if not desk.log.has(id) { return "?" }
+  if not album.log.has(id) { return "?" }
   if radio.dial.span <= widest_with_names { stations[id].name } else { stations[id].call_sign }
 }
 
@@ -23,8 +23,8 @@ pub view Tags() {
       <b
         class="tag"
         class.crowded={radio.dial.span > widest_on_phone}
-        class.packed={radio.dial.shows_all() and desk.log.has(id)}
-        class.logged={desk.log.has(id)}
+        class.packed={radio.dial.shows_all() and album.log.has(id)}
+        class.logged={album.log.has(id)}
         style.left="{(100.0 * across).round_to(2)}%"
       >
         {label(id)}
