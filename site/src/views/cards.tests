@@ -1,6 +1,6 @@
 import test_tabs { css, open_tab, wait }
 import ../world/stations { stations }
-import ./helpers { hear_first_tune, on_night, open_with_cards, stamps_shown }
+import ./helpers { hear_first_tune, on_night, open_with_cards, save_cards, stamps_shown }
 
 with test_tabs
 
@@ -84,8 +84,7 @@ test "a right name isn't called wrong because another tab has already earned the
   set_time_limit(120s)
   tab = hear_first_tune()
   tab.type("Tuning", "6173000")
-  earned = `{"cards":[{"call_sign":"KRF","heard_at":5}]}`
-  tab.store(:local, "night-dial.logbook", earned, is_heard: false)
+  save_cards(tab, ["KRF"], heard_at: 5, is_heard: false)
   tab.click("It's Radio Karafuu")
   expect tab.texts(css("dialog dd")) == ["6,165 kHz", "00:00", "7,363 km"]
   expect tab.count(css(".mistake")) == 0

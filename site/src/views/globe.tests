@@ -1,6 +1,8 @@
 import test_tabs { BrowserTab, css, open_tab, wait }
 import ../world/stations { stations }
-import ./helpers { hear_first_tune, on_night, open_at, put_clock_forward }
+import ./helpers {
+  hear_first_tune, on_night, open_at, put_clock_forward, save_all_cards, save_cards,
+}
 
 with test_tabs
 
@@ -23,8 +25,7 @@ test "naming a station puts a pin where it is" {
 test "saved cards have their pins at the next visit, even for a station that's off the air" {
   set_time_limit(120s)
   tab = open_tab("/")
-  cards = `[{"call_sign":"BYU","heard_at":78100},{"call_sign":"HLC","heard_at":64100}]`
-  tab.store(:local, "night-dial.logbook", `{"cards":` + cards + "}")
+  save_cards(tab, ["BYU", "HLC"])
   tab.reload()
   expect tab.texts(css(".pin text")) == ["HLC", "BYU"]
 }
@@ -69,7 +70,7 @@ test "the arrows turn the globe to a pin on its far side, and leave the dial alo
   set_time_limit(120s)
   tab = open_tab("/")
   tab.set_frame_rate(5)
-  tab.store(:local, "night-dial.logbook", `{"cards":[{"call_sign":"FRG","heard_at":5}]}`)
+  save_cards(tab, ["FRG"])
   wait(2s)
   expect tab.count(css(".pin")) == 0
   tab.focus(css(".globe"))
@@ -82,8 +83,7 @@ test "the keyboard alone can reach the globe, and turn it to every pin and to bo
   set_time_limit(240s)
   tab = open_tab("/")
   tab.set_frame_rate(1)
-  cards = stations.map(station => "\{\"call_sign\":\"{station.call_sign}\",\"heard_at\":5}")
-  tab.store(:local, "night-dial.logbook", "\{\"cards\":[{cards.join(",")}]}")
+  save_all_cards(tab)
   tab.press_in("Power", "tab")
   expect tab.is_focused(css(".globe"))
 
@@ -104,8 +104,7 @@ test "no label lies over another, or over You, however the globe is turned" {
   tab = open_tab("/")
   tab.set_frame_rate(1)
   if each(false, true) { tab.resize(360, 640) }
-  cards = stations.map(station => "\{\"call_sign\":\"{station.call_sign}\",\"heard_at\":5}")
-  tab.store(:local, "night-dial.logbook", "\{\"cards\":[{cards.join(",")}]}")
+  save_all_cards(tab)
   tab.focus(css(".globe"))
   for key in ["left", "down", "right", "right", "right", "up"] {
     for _ in 0..3 { tab.press(key) }

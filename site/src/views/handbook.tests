@@ -1,5 +1,5 @@
 import test_tabs { BrowserTab, css, open_tab, wait }
-import ./helpers { clock, hear_first_tune, is_held, middle_of, on_night, open_at }
+import ./helpers { clock, hear_first_tune, is_held, middle_of, on_night, open_at, save_cards }
 
 with test_tabs
 
@@ -140,7 +140,7 @@ test "Wake me dozes to five minutes before a call, and keeps an unknown frequenc
 test "Wake me tunes to a station whose card is held, and doesn't doze if the call is near" {
   set_time_limit(120s)
   tab = open_at(on_night(1, 21, 17))
-  tab.store(:local, "night-dial.logbook", `{"cards":[{"call_sign":"MTH","heard_at":5}]}`)
+  save_cards(tab, ["MTH"])
   before = tab.stored(:local, "night-dial.clock")
   tab.click("Wake me for The Moth Lantern")
   expect tab.texts(css(".frequency b")) == ["6,181.0"]
@@ -171,7 +171,7 @@ test "the set stays in view after Wake me, though the rows are then sorted again
 
 fn hold_with_moths_card() -> BrowserTab {
   tab = open_at(on_night(1, 21, 14))
-  tab.store(:local, "night-dial.logbook", `{"cards":[{"call_sign":"MTH","heard_at":5}]}`)
+  save_cards(tab, ["MTH"])
   tab.click("Switch on and listen")
   tab.click("Hold the dial")
   tab.scroll_by(css(".glass"), -200.0, 0.0)

@@ -2,6 +2,7 @@ import json
 import test_tabs { BrowserTab, css, open_blank_tab, open_tab, wait }
 import ../state/device { DeviceClock }
 import ../world/pace { Setting }
+import ../world/stations { stations }
 import ../world/ticks { Tick }
 
 // Opens the page, which is tuned to Radio Karafuu, and listens through its call at 21:20.
@@ -73,12 +74,27 @@ pub fn open_on_phone() -> BrowserTab {
   tab
 }
 
+// This is 21:21 on the first night.
+const early_card = 64_090
+
+// Saves a logbook as another tab would. Its form is written out, so that a change to it is noticed.
+pub fn save_cards(
+  tab: BrowserTab,
+  call_signs: [Str],
+  heard_at: Tick = early_card,
+  is_heard: Bool = true,
+) {
+  cards = call_signs.map(sign => "\{\"call_sign\":\"{sign}\",\"heard_at\":{heard_at}}")
+  tab.store(:local, "night-dial.logbook", "\{\"cards\":[{cards.join(",")}]}", is_heard: is_heard)
+}
+
+pub fn save_all_cards(tab: BrowserTab) { save_cards(tab, stations.map(it => it.call_sign)) }
+
 // Opens the page with the set on, and with old cards from the first night.
 pub fn open_with_cards(tick: Tick, call_signs: [Str]) -> BrowserTab {
   tab = open_at(tick)
   tab.set_frame_rate(1)
-  cards = call_signs.map(sign => "\{\"call_sign\":\"{sign}\",\"heard_at\":64090}")
-  tab.store(:local, "night-dial.logbook", "\{\"cards\":[{cards.join(",")}]}")
+  save_cards(tab, call_signs)
   tab.click("Switch on and listen")
   tab
 }

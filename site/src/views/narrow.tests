@@ -1,5 +1,5 @@
 import test_tabs { BoundingBox, BrowserTab, css, open_blank_tab, open_tab }
-import ../world/stations { stations }
+import ./helpers { save_all_cards }
 
 with test_tabs
 
@@ -51,8 +51,7 @@ test "at any width, no control or label of the set is cut off or lies over anoth
   tab = open_blank_tab()
   if each(false, true) { tab.add_touch_screen() }
   tab.visit("/")
-  signs = stations.map(it => "\{\"call_sign\":\"{it.call_sign}\",\"heard_at\":5}")
-  tab.store(:local, "night-dial.logbook", "\{\"cards\":[{signs.join(",")}]}")
+  save_all_cards(tab)
   tab.click("Show all")
   for width in widths {
     tab.resize(width, 640)
