@@ -1,5 +1,5 @@
 import test_tabs { css, open_tab, wait }
-import ./views/helpers { clock, on_night, open_at, put_clock_forward, reopen_at }
+import ./views/helpers { clock, frequency, on_night, open_at, put_clock_forward, reopen_at }
 import ./world/ticks
 
 with test_tabs
@@ -113,11 +113,11 @@ test "the keys tune, seek, zoom and switch" {
   tab = open_tab("/")
   for key in ["right", "right", "left"] { tab.press(key) }
   tab.press_in("Tuning", "right")
-  expect tab.texts(css(".frequency b")) == ["6,165.6"]
+  expect frequency(tab) == "6,165.6"
   tab.press("shift+right")
   wait(1s)
   for key in ["o", "o", "p"] { tab.press(key) }
-  expect tab.texts(css(".frequency b")) == ["6,181.0"]
+  expect frequency(tab) == "6,181.0"
   expect tab.is_disabled("Zoom out") and tab.attribute("Power", "aria-pressed") == "true"
 }
 
@@ -127,7 +127,7 @@ test "arrows that are meant for the volume or the tabs leave the dial alone" {
   tab.press_in("Volume", "right")
   tab.press_in("Handbook", "right")
   expect tab.value("Volume") == "71" and tab.has_text(css(".empty"), "No cards yet")
-  expect tab.texts(css(".frequency b")) == ["6,165.0"]
+  expect frequency(tab) == "6,165.0"
 }
 
 test "the page fits a phone" {

@@ -1,5 +1,5 @@
 import test_tabs { BrowserTab, css, open_tab, wait }
-import ./helpers { frequency, is_held, middle_of }
+import ./helpers { frequency, is_held, middle_of, open_switched_on }
 
 with test_tabs
 
@@ -160,17 +160,10 @@ test "a station that has just opened is at the top of the picture, even after a 
   expect tab.color_at(css(".waterfall"), x_at(tab, 0.5), 300.0).r < 70
 }
 
-fn click_at(tab: BrowserTab, across: F64) {
+fn click_picture(tab: BrowserTab, across: F64) {
   point(tab, across)
   tab.pointer_down()
   tab.pointer_up()
-}
-
-fn open_switched_on() -> BrowserTab {
-  tab = open_tab("/")
-  tab.set_frame_rate(5)
-  tab.click("Switch on and listen")
-  tab
 }
 
 test "nothing tunes a held dial, either then or once it's let go" {
@@ -179,7 +172,7 @@ test "nothing tunes a held dial, either then or once it's let go" {
   tuners = ["Previous station", "Next station", "Tuning"]
   tab.click("Hold the dial")
   expect is_held(tab) and tuners.all(it => tab.is_disabled(it))
-  click_at(tab, 76.0 / 120.0)  // The Moth Lantern.
+  click_picture(tab, 76.0 / 120.0)  // The Moth Lantern.
   for key in ["right", "shift+right", "left", "left", "shift+left"] { tab.press(key) }
 
   // A test can't aim at a disabled control, so it aims at that part of the set.
@@ -196,7 +189,7 @@ test "nothing tunes a held dial, either then or once it's let go" {
   wait(2s)
   expect frequency(tab) == "6,165.0"
   expect not is_held(tab) and not tuners.any(it => tab.is_disabled(it))
-  click_at(tab, 76.0 / 120.0)
+  click_picture(tab, 76.0 / 120.0)
   wait(2s)
   expect frequency(tab) == "6,181.0"
 }

@@ -1,6 +1,8 @@
 import test_tabs { css, open_tab, wait }
 import ../world/stations { stations }
-import ./helpers { hear_first_tune, on_night, open_with_cards, save_cards, stamps_shown }
+import ./helpers {
+  advice, heading, hear_first_tune, on_night, open_with_cards, save_cards, stamps_shown,
+}
 
 with test_tabs
 
@@ -9,9 +11,8 @@ test "a first visit earns a card in seventeen seconds" {
   set_time_limit(120s)
   tab = open_tab("/")
   tab.set_frame_rate(1)
-  expect tab.texts(css(".advice")) == [
-    "Switch the set on to take down its signature tune. Name the station, and it will send you a card.",
-  ]
+  expect advice(tab)
+    == "Switch the set on to take down its signature tune. Name the station, and it will send you a card."
   tab.click("Switch on and listen")
   wait(17s)
   expect tab.texts(css(".choices .stamp"))
@@ -47,7 +48,7 @@ test "a whole tune can be named at a later visit, and its card says when it was 
   hear_first_tune().close()
   wait(20m)
   tab = open_tab("/")
-  expect tab.texts(css(".notepad h2")) == ["Whose tune was that?"]
+  expect heading(tab) == "Whose tune was that?"
   tab.click("It's Radio Karafuu")
   expect tab.texts(css("dialog dd")) == ["6,165 kHz", "21:21", "7,363 km"]
 }

@@ -4,7 +4,7 @@ import ./helpers { frequency, news, on_night, open_with_cards }
 with test_tabs
 
 // These take a spot in the window, and press whatever is there by then.
-fn press_at(tab: BrowserTab, spot: (F64, F64), is_finger: Bool) {
+fn press_spot(tab: BrowserTab, spot: (F64, F64), is_finger: Bool) {
   page = tab.bounding_box(css("body"))
   (x, y) = (spot.0 - page.x, spot.1 - page.y)
   if is_finger {
@@ -19,8 +19,8 @@ fn lift(tab: BrowserTab, is_finger: Bool) {
   if is_finger { tab.finger_up() } else { tab.pointer_up() }
 }
 
-fn click_at(tab: BrowserTab, spot: (F64, F64), is_finger: Bool) {
-  press_at(tab, spot, is_finger)
+fn click_spot(tab: BrowserTab, spot: (F64, F64), is_finger: Bool) {
+  press_spot(tab, spot, is_finger)
   lift(tab, is_finger)
 }
 
@@ -35,8 +35,7 @@ fn bring_to(tab: BrowserTab, button: Str, y: F64) -> (F64, F64) {
 }
 
 fn open_with_moths_card(is_phone: Bool) -> BrowserTab {
-  tab = open_with_cards(on_night(61, 21, 5), ["MTH"])
-  tab.set_frame_rate(5)
+  tab = open_with_cards(on_night(61, 21, 5), ["MTH"], frame_rate: 5)
   if is_phone { tab.resize(390, 800) }
   tab
 }
@@ -45,16 +44,16 @@ test "a double click on a frequency tunes to it, and a click a second later tune
   set_time_limit(120s)
   tab = open_with_moths_card(false)
   spot = bring_to(tab, "Tune to The Moth Lantern", 400.0)
-  click_at(tab, spot, false)
+  click_spot(tab, spot, false)
   gap = each(100ms, 300ms)
   wait(gap)
-  click_at(tab, spot, false)
+  click_spot(tab, spot, false)
   if each(false, true) {
     wait(2s)
     expect frequency(tab) == "6,181.0"
   } else {
     wait(1s - gap)
-    click_at(tab, spot, false)
+    click_spot(tab, spot, false)
     wait(2s)
     expect frequency(tab) > "6,200.0"  // The spot is well to the right of the needle.
   }
@@ -64,9 +63,9 @@ test "a double tap on Wake me earns the stamp, and a tap a second later tunes as
   set_time_limit(120s)
   tab = open_with_moths_card(true)
   spot = bring_to(tab, "Wake me for The Moth Lantern", 400.0)
-  click_at(tab, spot, true)
+  click_spot(tab, spot, true)
   wait(200ms)
-  click_at(tab, spot, true)
+  click_spot(tab, spot, true)
   if each(false, true) {
     tab.set_frame_rate(1)
     wait(15s)
@@ -74,7 +73,7 @@ test "a double tap on Wake me earns the stamp, and a tap a second later tunes as
     expect news(tab) == ["New stamp: winter, from The Moth Lantern."]
   } else {
     wait(800ms)
-    click_at(tab, spot, true)
+    click_spot(tab, spot, true)
     wait(2s)
     expect frequency(tab) > "6,200.0"
   }
@@ -105,10 +104,10 @@ test "a second press does nothing, whatever part of the set has come under it, a
   for height in Set.of(heights) {
     if button.contains("Moth") { tab.type("Tuning", "6165000") }
     (x, y) = bring_to(tab, button, F64(height))
-    click_at(tab, (x, y), is_phone)
+    click_spot(tab, (x, y), is_phone)
     clock = tab.stored(:local, "night-dial.clock")
     wait(490ms)
-    press_at(tab, (x - 10.0, y + 5.0), is_phone)
+    press_spot(tab, (x - 10.0, y + 5.0), is_phone)
     wait(200ms)
     lift(tab, is_phone)
     wait(1s)
@@ -120,8 +119,8 @@ test "a press somewhere else works at once" {
   set_time_limit(120s)
   tab = open_with_moths_card(false)
   (x, y) = bring_to(tab, "Tune to The Moth Lantern", 400.0)
-  click_at(tab, (x, y), false)
-  click_at(tab, (x + 60.0, y), false)
+  click_spot(tab, (x, y), false)
+  click_spot(tab, (x + 60.0, y), false)
   wait(2s)
   expect frequency(tab) > "6,190.0"
 }

@@ -1,7 +1,7 @@
 import test_tabs { BrowserTab, css, open_tab, wait }
 import ../world/stations { stations }
 import ./helpers {
-  hear_first_tune, on_night, open_at, put_clock_forward, save_all_cards, save_cards,
+  frequency, hear_first_tune, on_night, open_at, put_clock_forward, save_all_cards, save_cards,
 }
 
 with test_tabs
@@ -76,7 +76,7 @@ test "the arrows turn the globe to a pin on its far side, and leave the dial alo
   tab.focus(css(".globe"))
   for _ in 0..12 { tab.press("left") }
   expect tab.texts(css(".pin text")) == ["FRG"]
-  expect tab.texts(css(".frequency b")) == ["6,165.0"]
+  expect frequency(tab) == "6,165.0"
 }
 
 test "the keyboard alone can reach the globe, and turn it to every pin and to both poles" {

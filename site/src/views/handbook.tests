@@ -1,5 +1,8 @@
 import test_tabs { BrowserTab, css, open_tab, wait }
-import ./helpers { clock, hear_first_tune, is_held, middle_of, on_night, open_at, save_cards }
+import ./helpers {
+  clock, frequency, hear_first_tune, is_held, middle_of, on_night, open_at, open_with_cards,
+  save_cards,
+}
 
 with test_tabs
 
@@ -55,7 +58,7 @@ test "an identified station can be tuned to from the handbook" {
   tab.type("Tuning", "6000000")
   tab.click("Tune to Radio Karafuu")
   wait(2s)
-  expect tab.texts(css(".frequency b")) == ["6,165.0"]
+  expect frequency(tab) == "6,165.0"
 }
 
 fn in_row_of(name: Str, part: Str) -> Text { "tr:has([aria-label='Wake me for {name}']) {part}" }
@@ -132,7 +135,7 @@ test "Wake me dozes to five minutes before a call, and keeps an unknown frequenc
   wait(3s)
   expect tab.bounding_box(css(".set")).y >= -1.0
   expect clock(tab) == ["22 October, autumn", "Night 1", "04:36"]  // The doze took a minute.
-  expect tab.texts(css(".frequency b")) == ["6,165.0"]
+  expect frequency(tab) == "6,165.0"
   expect read(tab, "Radio Frangipani", ".muted") == "6,250–6,300"
   expect not tab.screen().contains("6,290")
 }
@@ -143,7 +146,7 @@ test "Wake me tunes to a station whose card is held, and doesn't doze if the cal
   save_cards(tab, ["MTH"])
   before = tab.stored(:local, "night-dial.clock")
   tab.click("Wake me for The Moth Lantern")
-  expect tab.texts(css(".frequency b")) == ["6,181.0"]
+  expect frequency(tab) == "6,181.0"
   alarm = ",\"alarm\":{on_night(1, 21, 20)}}"
   expect tab.stored(:local, "night-dial.clock") == before.map(it => it.replace("}", alarm))
 }
@@ -170,9 +173,7 @@ test "the set stays in view after Wake me, though the rows are then sorted again
 }
 
 fn hold_with_moths_card() -> BrowserTab {
-  tab = open_at(on_night(1, 21, 14))
-  save_cards(tab, ["MTH"])
-  tab.click("Switch on and listen")
+  tab = open_with_cards(on_night(1, 21, 14), ["MTH"], frame_rate: 5)
   tab.click("Hold the dial")
   tab.scroll_by(css(".glass"), -200.0, 0.0)
   expect not is_needle_in_middle(tab)
@@ -189,9 +190,9 @@ test "Wake me lets go of the dial only for a station that has sent its card" {
   tab.click("Wake me for Radio Frangipani")
   wait(3s)
   expect clock(tab) == ["22 October, autumn", "Night 1", "04:36"]
-  expect is_held(tab) and tab.texts(css(".frequency b")) == ["6,165.0"]
+  expect is_held(tab) and frequency(tab) == "6,165.0"
   tab.click("Wake me for The Moth Lantern")
-  expect not is_held(tab) and tab.texts(css(".frequency b")) == ["6,181.0"]
+  expect not is_held(tab) and frequency(tab) == "6,181.0"
   expect is_needle_in_middle(tab)
 }
 
@@ -200,6 +201,6 @@ test "a frequency button lets go of the dial, and tunes it" {
   tab = hold_with_moths_card()
   tab.click("Tune to The Moth Lantern")
   wait(2s)
-  expect not is_held(tab) and tab.texts(css(".frequency b")) == ["6,181.0"]
+  expect not is_held(tab) and frequency(tab) == "6,181.0"
   expect is_needle_in_middle(tab)
 }

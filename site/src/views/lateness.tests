@@ -1,20 +1,13 @@
-import json
-import test_tabs { BrowserTab, css, wait }
+import test_tabs { css, wait }
 import ../state/device { DeviceClock }
-import ../world/pace { Setting }
 import ../world/ticks
-import ./helpers { StallingClock, clock, notes_shown, on_night, open_at, put_clock_forward }
+import ./helpers {
+  StallingClock, clock, doze_in_another_tab, notes_shown, on_night, open_before_call,
+  put_clock_forward,
+}
 
 with test_tabs
 with DeviceClock = StallingClock {}
-
-// Opens the page with the set on, this many ticks before Radio Karafuu's first call.
-fn open_before_call(tick_count: Int) -> BrowserTab {
-  tab = open_at(on_night(1, 21, 20) - tick_count)
-  tab.set_frame_rate(1)
-  tab.click("Switch on and listen")
-  tab
-}
 
 test "a page that stalls as a call begins takes all of it down" {
   set_time_limit(120s)
@@ -61,13 +54,6 @@ test "a doze in an earlier release's tab takes nothing down, however short it is
   put_clock_forward(tab, tick_count)
   wait(400ms)
   expect notes_shown(tab) == notes
-}
-
-fn doze_in_another_tab(tab: BrowserTab, to: Int, moment: Moment) {
-  saved = tab.stored(:local, "night-dial.clock") else panic("the clock is saved")
-  var setting = json.try_decode<Setting>(saved) else panic("the clock can be read")
-  setting.doze_to(to, moment)
-  tab.store(:local, "night-dial.clock", json.encode(setting))
 }
 
 test "a page that stalls across another tab's doze takes down what came before it, and no more" {

@@ -1,14 +1,11 @@
 import test_tabs { BrowserTab, becomes_true, css, open_tab, role, wait }
 import ../state/device { DeviceClock }
 import ./helpers {
-  StallingClock, hear_first_tune, notes_shown, on_night, open_with_cards, put_clock_forward,
+  StallingClock, advice, heading, hear_first_tune, notes_shown, on_night, open_before_call,
+  open_switched_on, open_with_cards,
 }
 
 with test_tabs
-
-fn heading(tab: BrowserTab) -> Text { tab.texts(css(".notepad h2")).join("") }
-
-fn advice(tab: BrowserTab) -> Text { tab.texts(css(".advice")).join("") }
 
 fn play(tab: BrowserTab, name: Str) {
   tab.click(css(".notepad [aria-label='Play the tune of {name}']"))
@@ -23,9 +20,7 @@ fn notes_after_reload(tab: BrowserTab) -> Int {
 
 test "the tune comes when the notepad says it will, and is taken down note by note" {
   set_time_limit(120s)
-  tab = open_tab("/")
-  tab.set_frame_rate(5)
-  tab.click("Switch on and listen")
+  tab = open_switched_on()
   expect advice(tab) == "It plays its signature tune at 21:20, in 12 seconds."
   wait(11900ms)
   expect notes_shown(tab) == 0
@@ -51,11 +46,7 @@ test "a station that's rightly named is known from then on, in other tabs too" {
 
 test "a reload changes nothing on the notepad, at any stage of earning a card" {
   set_time_limit(120s)
-  tab = open_tab("/")
-  tab.set_frame_rate(1)
-  put_clock_forward(tab, 290)  // The call is ten ticks away.
-  tab.reload()
-  tab.click("Switch on and listen")
+  tab = open_before_call(10)
   wait(1240ms)
   expect notes_after_reload(tab) == 3
   tab.click("Switch on and listen")
@@ -141,9 +132,7 @@ test "nothing is taken down while the set is off, or while dozing" {
 
 test "a listener who wakes partway through a tune has missed its first notes" {
   set_time_limit(120s)
-  tab = open_tab("/")
-  tab.set_frame_rate(5)
-  tab.click("Switch on and listen")
+  tab = open_switched_on()
   wait(11900ms)
 
   // This doze takes about 1.3 seconds, and so ends during the fourth note of the call at 22:20.
@@ -167,9 +156,7 @@ test "ticks that a late page missed while the set was off aren't taken down afte
 test "ticks that a late page missed while it was tuned away aren't taken down afterward"
     with DeviceClock = StallingClock {} {
   set_time_limit(120s)
-  tab = open_tab("/")
-  tab.set_frame_rate(5)
-  tab.click("Switch on and listen")
+  tab = open_switched_on()
   tab.type("Tuning", "6173000")
   wait(12s)
   DeviceClock.lost += 1200ms  // This brings it to the fourth note.
@@ -195,11 +182,7 @@ test "a page that stalls takes down just what was heard, whichever control is us
   set_time_limit(240s)
   control = each(Control.switch, Control.dial, Control.practice)
   (hears_at_first, stalls_first) = (each(false, true), each(false, true))
-  tab = open_tab("/")
-  tab.set_frame_rate(1)
-  put_clock_forward(tab, 290)  // The call is ten ticks away.
-  tab.reload()
-  tab.click("Switch on and listen")
+  tab = open_before_call(10)
   if not hears_at_first { toggle(tab, control) }
   wait(80ms)
 
@@ -348,9 +331,7 @@ test "nothing is taken down under a practice tune, which stops when the dial is 
 test "a practice tune drowns out its first tick too, if the page has missed a few"
     with DeviceClock = StallingClock {} {
   set_time_limit(120s)
-  tab = open_tab("/")
-  tab.set_frame_rate(5)
-  tab.click("Switch on and listen")
+  tab = open_switched_on()
   wait(11920ms)
   DeviceClock.lost += 80ms  // This brings it to the first tick of the call.
   tab.click("Play the tune of Radio Marram")

@@ -1,7 +1,7 @@
 import test_tabs { BrowserTab, css, open_tab, wait }
 import ./helpers {
-  clock, hear_first_tune, is_held, news, on_night, open_at, open_with_cards, put_clock_forward,
-  reopen_at, stamps_shown,
+  advice, clock, frequency, hear_first_tune, is_held, news, on_night, open_at, open_with_cards,
+  put_clock_forward, reopen_at, stamps_shown,
 }
 
 with test_tabs
@@ -58,8 +58,6 @@ test "a card that another tab earned before there were stamps isn't stamped as n
   tab.click("It's Radio Karafuu")
   expect stamps_shown(tab, "dialog") == ["Autumn"]
 }
-
-fn advice(tab: BrowserTab) -> Text { tab.texts(css(".notepad .advice")).join("") }
 
 fn is_owed(tab: BrowserTab) -> Bool { tab.count(css(".notepad .owed")) == 1 }
 
@@ -135,7 +133,7 @@ test "Wake me and nothing else earns a stamp that's two months away, even in a h
   wait(15s)
   tab.show()
   expect clock(tab) == ["22 August, summer", "Night 306", "19:22"]
-  expect tab.texts(css(".frequency b")) == ["6,196.0"]
+  expect frequency(tab) == "6,196.0"
   expect news(tab) == ["New stamp: summer, from Radio Paper Crane."]
 }
 

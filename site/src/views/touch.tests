@@ -1,5 +1,5 @@
 import test_tabs { BrowserTab, css, wait }
-import ./helpers { frequency, open_on_phone }
+import ./helpers { frequency, heading, open_on_phone }
 
 with test_tabs
 
@@ -23,7 +23,7 @@ test "a scroll that begins on the picture costs neither the station nor a note" 
   swipe(tab, picture, 100.0, 300.0, right, 300.0)
   wait(17s - before)
   expect has_scrolled(tab) and frequency(tab) == "6,165.0"
-  expect tab.texts(css(".notepad h2")) == ["Whose tune was that?"]
+  expect heading(tab) == "Whose tune was that?"
 }
 
 test "a scroll that begins on the long scale leaves the dial and its pointer alone" {

@@ -1,5 +1,5 @@
 import test_tabs { BrowserTab, css, open_tab, wait }
-import ./helpers { clock, news, notes_shown, on_night, open_with_cards }
+import ./helpers { advice, clock, news, notes_shown, on_night, open_with_cards }
 
 with test_tabs
 
@@ -10,7 +10,7 @@ test "Skip the wait, pressed early in a month's sleep, earns the stamp that it p
   tab = open_with_cards(on_night(46, 21, 10), ["KRF"])
   tab.click("Sleep a month")
   wait(each(300ms, 500ms, 900ms))
-  expect tab.texts(css(".advice")) == ["Its next clear call is at 21:20."]
+  expect advice(tab) == "Its next clear call is at 21:20."
   tab.click("Skip the wait")
   wait(7s)
   expect clock(tab) == ["4 January, winter", "Night 76", "21:22"] and news(tab) == [stamp]
@@ -51,7 +51,7 @@ test "during a doze, the notepad promises a call that's still to come" {
   tab = open_with_cards(on_night(46, 21, 4), [])
   tab.click("Doze an hour")
   wait(40ms)
-  expect tab.texts(css(".advice")) == ["It plays its signature tune at 22:20, in 32 seconds."]
+  expect advice(tab) == "It plays its signature tune at 22:20, in 32 seconds."
   tab.click("Skip the wait")
   wait(7s)
   expect clock(tab)[2] == "22:22" and has_heard_whole_call(tab)
