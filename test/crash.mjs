@@ -1,14 +1,13 @@
 #!/usr/bin/env node
 // A page test can't kill its browser. This earns a card and two stamps in Chromium, kills it, and
 // starts it again.
-import { inPage, newProfile, serve, withTab } from "./outside/chromium.mjs";
+import { newProfile, serve, visit, withTab } from "./outside/chromium.mjs";
 
 const url = await serve(process.env.SITE);
 const profile = newProfile();
 
 // These two run in the page.
 async function earnCard() {
-  await until("the page", () => control("Power"));
   control("Power").click();
 
   // This goes to December, since a card that had lost its first stamp would still show autumn's.
@@ -38,11 +37,11 @@ async function findCard() {
   await until("its stamps", stamps, (seasons) => seasons === "Winter,Spring");
 }
 
-const visit = (steps) => async (tab) => {
-  await tab.send("Page.navigate", { url });
-  await tab.evaluate(`${inPage("senses.js")}(${steps})()`);
+const visitAnd = (steps) => async (tab) => {
+  await visit(tab, url);
+  await tab.evaluate(`(${steps})()`);
 };
 
-await withTab(profile, visit(earnCard), "SIGKILL");
-await withTab(profile, visit(findCard));
+await withTab(profile, visitAnd(earnCard), "SIGKILL");
+await withTab(profile, visitAnd(findCard));
 console.log("A card and its stamps outlast a browser that's killed three seconds later.");

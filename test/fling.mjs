@@ -1,9 +1,8 @@
 #!/usr/bin/env node
 // A page test's page stops when the finger lifts. In Chromium it flies on, until a finger stops it.
-import { inPage, newProfile, serve, withTab } from "./outside/chromium.mjs";
+import { newProfile, serve, sleep, visitAndSwitchOn, withTab } from "./outside/chromium.mjs";
 
 const url = await serve(process.env.SITE);
-const sleep = (ms) => new Promise((resolve) => setTimeout(resolve, ms));
 
 await withTab(newProfile(), async (tab) => {
   await tab.send("Emulation.setDeviceMetricsOverride", { width: 390, height: 800, deviceScaleFactor: 1, mobile: true });
@@ -21,8 +20,7 @@ await withTab(newProfile(), async (tab) => {
   }
 
   async function flingAndStop() {
-    await tab.send("Page.navigate", { url });
-    await tab.evaluate(`${inPage("senses.js")}until("the page", () => control("Power")).then((it) => it.click())`);
+    await visitAndSwitchOn(tab, url);
     await tab.evaluate("scrollTo(0, 330); sleep(500)");
     const touches = [touch("touchStart", 500)];
     for (let y = 520; y <= 600; y += 20) {

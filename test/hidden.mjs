@@ -1,12 +1,11 @@
 #!/usr/bin/env node
 // Chromium gives a hidden tab that's silent only one timer a second, which a page test doesn't.
-import { inPage, newProfile, serve, withTab } from "./outside/chromium.mjs";
+import { newProfile, serve, visit, withTab } from "./outside/chromium.mjs";
 
 const url = await serve(process.env.SITE);
 
 // These three run in the page.
 async function saveCardInDecember() {
-  await until("the page", () => control("Power"));
   const tick = 60 * 72_000 + 21 * 3000 + 5 * 50; // 20 December, at 21:05.
   localStorage["night-dial.clock"] = JSON.stringify({ lead: tick - Math.floor(Date.now() / tickMs) });
   localStorage["night-dial.logbook"] = `{"cards":[{"call_sign":"KRF","heard_at":64090}]}`;
@@ -14,7 +13,6 @@ async function saveCardInDecember() {
 
 // Those timers come on the second, so it matters how far into one the press is.
 async function skipInSilence(phaseMs) {
-  await until("the page", () => control("Power"));
   slide("Volume", 0);
   control("Power").click();
   await sleep(2000 + phaseMs - (Date.now() % 1000));
@@ -30,8 +28,8 @@ async function findStamp() {
 for (const phaseMs of [0, 330, 670]) {
   await withTab(newProfile(), async (tab) => {
     for (const step of [saveCardInDecember, skipInSilence]) {
-      await tab.send("Page.navigate", { url });
-      await tab.evaluate(`${inPage("senses.js")}(${step})(${phaseMs})`);
+      await visit(tab, url);
+      await tab.evaluate(`(${step})(${phaseMs})`);
     }
     await tab.send("Target.createTarget", { url: "about:blank" });
     await tab.evaluate(`(${findStamp})()`);

@@ -1,17 +1,16 @@
 #!/usr/bin/env node
 // A page test's timers are never kept waiting. This slows Chromium down, and keeps it busy.
-import { inPage, newProfile, serve, withTab } from "./outside/chromium.mjs";
+import { newProfile, serve, sleep, visitAndSwitchOn, withTab } from "./outside/chromium.mjs";
 
 const url = await serve(process.env.SITE);
-const sleep = (ms) => new Promise((resolve) => setTimeout(resolve, ms));
+
+const onDesktop = (check) =>
+  withTab(newProfile(), async (tab) => {
+    await tab.send("Emulation.setDeviceMetricsOverride", { width: 1280, height: 800, deviceScaleFactor: 1, mobile: false });
+    await check(tab);
+  });
 
 // A first visit is twelve seconds before a call, whose tune takes under five.
-async function visitAndSwitchOn(tab) {
-  await tab.send("Emulation.setDeviceMetricsOverride", { width: 1280, height: 800, deviceScaleFactor: 1, mobile: false });
-  await tab.send("Page.navigate", { url });
-  await tab.evaluate(`${inPage("senses.js")}until("the page", () => control("Power")).then((it) => it.click())`);
-}
-
 async function expectWholeTune(tab, when) {
   const notes = `document.querySelectorAll(".notepad > .staff rect").length`;
   await tab.evaluate(`until("ten notes ${when}", () => ${notes}, (count) => count === 10, 10_000)`);
@@ -19,7 +18,7 @@ async function expectWholeTune(tab, when) {
 }
 
 async function dragSlowly(tab) {
-  await visitAndSwitchOn(tab);
+  await visitAndSwitchOn(tab, url);
   await tab.evaluate(`control("Hold the dial").click()`);
   await tab.send("Emulation.setCPUThrottlingRate", { rate: 8 });
   const mouse = (type, x) => tab.send("Input.dispatchMouseEvent", { type, x, y: 300, button: "left", buttons: 1 });
@@ -36,7 +35,7 @@ async function dragSlowly(tab) {
 }
 
 async function stall(tab) {
-  await visitAndSwitchOn(tab);
+  await visitAndSwitchOn(tab, url);
   await tab.evaluate(`until("21:19", () => document.querySelector(".clock b").textContent >= "21:19")`);
   await tab.evaluate(`for (const end = Date.now() + 7000; Date.now() < end; );`);
   await expectWholeTune(tab, "though the page stalls for the whole call");
@@ -48,14 +47,14 @@ async function starveTimers(tab) {
     setTimeout = (run, ms) => setTimer(run, Math.max(ms ?? 0, (window.starvedUntil ?? 0) - Date.now()));`;
   await tab.send("Page.enable");
   await tab.send("Page.addScriptToEvaluateOnNewDocument", { source });
-  await visitAndSwitchOn(tab);
+  await visitAndSwitchOn(tab, url);
   await tab.evaluate(`window.starvedUntil = Date.now() + 20_000; sleep(0)`);
   await expectWholeTune(tab, "though no timer runs for twenty seconds");
 }
 
 // On a slower one still, the moves come so thick that there are no frames either.
 async function starveFrames(tab) {
-  await visitAndSwitchOn(tab);
+  await visitAndSwitchOn(tab, url);
   await tab.evaluate(`(async () => {
     for (const end = Date.now() + 20_000; Date.now() < end; await Promise.resolve()) {
       document.querySelector(".glass").dispatchEvent(new PointerEvent("pointermove", { bubbles: true }));
@@ -65,5 +64,5 @@ async function starveFrames(tab) {
   await expectWholeTune(tab, "though nothing but a pointer's moves runs for twenty seconds");
 }
 
-await withTab(newProfile(), dragSlowly);
-await Promise.all([stall, starveTimers, starveFrames].map((check) => withTab(newProfile(), check)));
+await onDesktop(dragSlowly);
+await Promise.all([stall, starveTimers, starveFrames].map(onDesktop));

@@ -142,8 +142,3 @@ const checks = {
     await hearWhistle(600);
   },
 };
-
-async function run(name) {
-  await until("the page", () => control("Power"));
-  await checks[name]();
-}

@@ -15,6 +15,8 @@ if (!chromium) {
 
 export const inPage = (name) => readFileSync(new URL(`../in_page/${name}`, import.meta.url), "utf8");
 
+export const sleep = (ms) => new Promise((resolve) => setTimeout(resolve, ms));
+
 // Where a browser keeps what it saves. It lasts until the script ends.
 export function newProfile() {
   const profile = mkdtempSync(join(tmpdir(), "night-dial-"));
@@ -73,4 +75,15 @@ export async function withTab(profile, use, signal = "SIGTERM") {
     process.kill(-browser.pid, signal);
     await once(browser, "exit");
   }
+}
+
+// Opens the page and waits for it. What's evaluated after this can use in_page/senses.js.
+export async function visit(tab, url) {
+  await tab.send("Page.navigate", { url });
+  await tab.evaluate(`${inPage("senses.js")}until("the page", () => Boolean(control("Power")))`);
+}
+
+export async function visitAndSwitchOn(tab, url) {
+  await visit(tab, url);
+  await tab.evaluate(`control("Power").click()`);
 }
