@@ -18,3 +18,25 @@ test "a press on the long scale tunes at once, and then settles on a station tha
   wait(2s)
   expect frequency(tab) == settled
 }
+
+test "the meter rises on a station, and falls between two" {
+  set_time_limit(120s)
+  tab = open_tab("/")
+  tab.type("Tuning", "6012000")
+  expect tab.attribute(css(".meter"), "aria-label") == "Signal 8 of 9"  // It is in a slight fade.
+  tab.type("Tuning", "6035000")
+  expect tab.attribute(css(".meter"), "aria-label") == "Signal 0 of 9"
+}
+
+test "the meter's needle stays clear of its word" {
+  set_time_limit(120s)
+  tab = open_tab("/")
+  word = tab.bounding_box(css(".meter .word"))
+  for hz in 6_012_000..=6_016_000 by 500 {
+    tab.type("Tuning", "{hz}")
+    needle = tab.bounding_box(css(".meter .pointer"))
+    expect needle.y + needle.height <= word.y
+      or needle.x + needle.width <= word.x
+      or word.x + word.width <= needle.x
+  }
+}

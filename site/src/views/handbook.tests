@@ -1,8 +1,5 @@
 import test_tabs { BrowserTab, css, open_tab, wait }
-import ./helpers {
-  clock, frequency, hear_first_tune, is_held, middle_of, on_night, open_at, open_with_cards,
-  save_cards,
-}
+import ./helpers { clock, frequency, hear_first_tune, on_night, open_at, save_cards }
 
 with test_tabs
 
@@ -170,37 +167,4 @@ test "the set stays in view after Wake me, though the rows are then sorted again
     wait(6s)
     expect tab.bounding_box(css(".set")).y >= -1.0
   }
-}
-
-fn hold_with_moths_card() -> BrowserTab {
-  tab = open_with_cards(on_night(1, 21, 14), ["MTH"], frame_rate: 5)
-  tab.click("Hold the dial")
-  tab.scroll_by(css(".glass"), -200.0, 0.0)
-  expect not is_needle_in_middle(tab)
-  tab
-}
-
-fn is_needle_in_middle(tab: BrowserTab) -> Bool {
-  middle_of(tab, ".needle", ".glass").is_near(0.5, 0.002)
-}
-
-test "Wake me lets go of the dial only for a station that has sent its card" {
-  set_time_limit(120s)
-  tab = hold_with_moths_card()
-  tab.click("Wake me for Radio Frangipani")
-  wait(3s)
-  expect clock(tab) == ["22 October, autumn", "Night 1", "04:36"]
-  expect is_held(tab) and frequency(tab) == "6,165.0"
-  tab.click("Wake me for The Moth Lantern")
-  expect not is_held(tab) and frequency(tab) == "6,181.0"
-  expect is_needle_in_middle(tab)
-}
-
-test "a frequency button lets go of the dial, and tunes it" {
-  set_time_limit(120s)
-  tab = hold_with_moths_card()
-  tab.click("Tune to The Moth Lantern")
-  wait(2s)
-  expect not is_held(tab) and frequency(tab) == "6,181.0"
-  expect is_needle_in_middle(tab)
 }

@@ -123,9 +123,26 @@ pub fn heading(tab: BrowserTab) -> Text { tab.texts(css(".notepad h2")).join("")
 
 pub fn advice(tab: BrowserTab) -> Text { tab.texts(css(".notepad .advice")).join("") }
 
+pub fn is_owed(tab: BrowserTab) -> Bool { tab.count(css(".notepad .owed")) == 1 }
+
 pub fn news(tab: BrowserTab) -> List<Text> { tab.texts(css(".notepad [role=status] p")) }
 
 pub fn notes_shown(tab: BrowserTab) -> Int { tab.count(css(".notepad > .staff rect")) }
 
 // The seasons that are stamped on the cards in a part of the page.
 pub fn stamps_shown(tab: BrowserTab, part: Str) -> List<Text> { tab.texts(css("{part} .stamped")) }
+
+// The x of a point that's this far across the picture, which at first shows 6,105 to 6,225 kHz.
+pub fn picture_x(tab: BrowserTab, across: F64) -> F64 {
+  tab.bounding_box(css(".glass")).width * across
+}
+
+pub fn point_at_picture(tab: BrowserTab, across: F64) {
+  tab.point_at(css(".glass"), picture_x(tab, across), 100.0)
+}
+
+pub fn click_picture(tab: BrowserTab, across: F64) {
+  point_at_picture(tab, across)
+  tab.pointer_down()
+  tab.pointer_up()
+}

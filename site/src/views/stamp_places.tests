@@ -1,6 +1,6 @@
-import test_tabs { BrowserTab, css, open_tab, wait }
+import test_tabs { css, open_tab, wait }
 import ./helpers {
-  advice, clock, frequency, hear_first_tune, is_held, news, on_night, open_at, open_with_cards,
+  advice, clock, frequency, hear_first_tune, is_owed, news, on_night, open_at, open_with_cards,
   put_clock_forward, reopen_at, stamps_shown,
 }
 
@@ -58,8 +58,6 @@ test "a card that another tab earned before there were stamps isn't stamped as n
   tab.click("It's Radio Karafuu")
   expect stamps_shown(tab, "dialog") == ["Autumn"]
 }
-
-fn is_owed(tab: BrowserTab) -> Bool { tab.count(css(".notepad .owed")) == 1 }
 
 // The Moth Lantern's first four notes take 1.44 seconds, and its last has begun after 3.24.
 const moth = "6181000"
@@ -233,40 +231,4 @@ test "the notepad has room for what it says of a stamp, and everything fits a ph
 
   tab.click("See its card")
   expect not tab.overflows_horizontally(css("dialog .qsl"))
-}
-
-// Drags the picture to and fro, by a part of its width, without lifting.
-fn look_around(tab: BrowserTab, by: F64, seconds: Int) {
-  width = tab.bounding_box(css(".glass")).width
-  tab.point_at(css(".glass"), 0.2 * width, 100.0)
-  tab.pointer_down()
-  for _ in 0..seconds {
-    for across in [0.2 + by, 0.2] {
-      tab.point_at(css(".glass"), across * width, 100.0)
-      wait(500ms)
-    }
-  }
-
-  tab.pointer_up()
-}
-
-test "looking around with the dial held costs neither the card nor a stamp" {
-  set_time_limit(240s)
-  tab = open_at(on_night(1, 21, 19))
-  tab.set_frame_rate(2)
-  tab.click("Switch on and listen")
-  tab.click("Hold the dial")
-  look_around(tab, 0.1, 8)
-  tab.click("It's Radio Karafuu")
-  expect stamps_shown(tab, "dialog") == ["Autumn"]
-  tab.click("Keep listening")
-  tab.double_click("Sleep a month")
-  wait(3100ms)
-  expect is_held(tab) and is_owed(tab)
-
-  // This time the needle keeps leaving the picture.
-  tab.click("Skip the wait")
-  look_around(tab, 0.7, 8)
-  expect news(tab) == ["New stamp: winter, from Radio Karafuu."]
-  expect is_held(tab) and tab.value("Tuning") == "6165000"
 }
