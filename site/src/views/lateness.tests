@@ -1,13 +1,26 @@
-import test_tabs { css, wait }
+// What's taken down and shown when the page stalls, or the clock jumps.
+import test_tabs { BrowserTab, css, open_tab, wait }
 import ../state/device { DeviceClock }
 import ../world/ticks
 import ./helpers {
-  StallingClock, clock, doze_in_another_tab, notes_shown, on_night, open_before_call,
-  put_clock_forward,
+  StallingClock, advice, clock, doze_in_another_tab, notes_shown, on_night, open_before_call,
+  open_switched_on, put_clock_forward,
 }
 
 with test_tabs
 with DeviceClock = StallingClock {}
+
+// Each of these can keep Radio Karafuu from being heard, until it's used again.
+type Control = switch | dial | practice
+
+fn toggle(tab: BrowserTab, control: Control) {
+  match control {
+    :switch => tab.click("Power")
+    :dial =>
+      tab.type("Tuning", if tab.value("Tuning") == "6165000" { "6173000" } else { "6165000" })
+    :practice => tab.click("Play the tune of Radio Marram")
+  }
+}
 
 test "a page that stalls as a call begins takes all of it down" {
   set_time_limit(120s)
@@ -97,4 +110,72 @@ test "the band repeats itself if the device's clock is set back" {
   wait(15s)
   tab.click("It's Radio Karafuu")
   expect tab.texts(css("dialog dd"))[1] == "20:21"
+}
+
+test "ticks that a late page missed while the set was off aren't taken down afterward" {
+  set_time_limit(120s)
+  tab = open_tab("/")
+  tab.set_frame_rate(5)
+  wait(12s)
+  DeviceClock.lost += 1200ms  // This brings it to the fourth note.
+  tab.click("Switch on and listen")
+  wait(200ms)
+  expect notes_shown(tab) == 1
+}
+
+test "ticks that a late page missed while it was tuned away aren't taken down afterward" {
+  set_time_limit(120s)
+  tab = open_switched_on()
+  tab.type("Tuning", "6173000")
+  wait(12s)
+  DeviceClock.lost += 1200ms  // This brings it to the fourth note.
+  tab.type("Tuning", "6165000")
+  wait(200ms)
+  expect notes_shown(tab) == 1
+}
+
+test "a page that stalls takes down just what was heard, whichever control is used and when" {
+  set_time_limit(240s)
+  control = each(Control.switch, Control.dial, Control.practice)
+  (hears_at_first, stalls_first) = (each(false, true), each(false, true))
+  tab = open_before_call(10)
+  if not hears_at_first { toggle(tab, control) }
+  wait(80ms)
+
+  // The stall covers three whole notes, and ends in the fourth.
+  if not stalls_first { toggle(tab, control) }
+  DeviceClock.lost += 1600ms
+  if stalls_first { toggle(tab, control) }
+  wait(80ms)
+
+  // Bring the station's page of the notepad back, without hearing any more.
+  if tab.attribute("Power", "aria-pressed") == "true" { tab.click("Power") }
+  tab.type("Tuning", "6165000")
+  hears_during_stall = hears_at_first == stalls_first
+  expect notes_shown(tab) == if hears_during_stall { 4 } else if hears_at_first { 0 } else { 1 }
+}
+
+test "a practice tune that was heard during a stall is in the picture, though it's then stopped" {
+  set_time_limit(120s)
+  tab = open_tab("/")
+  tab.set_frame_rate(5)
+  tab.type("Tuning", "6173000")
+  tab.click("Play the tune of Radio Marram")
+  DeviceClock.lost += 1600ms
+  tab.click("Play the tune of Radio Marram")
+  wait(400ms)
+  middle = tab.bounding_box(css(".waterfall")).width / 2.0
+  expect tab.color_at(css(".waterfall"), middle, 2.0).r < 70
+  expect tab.color_at(css(".waterfall"), middle, 40.0).r > 200
+}
+
+test "a practice tune drowns out its first tick too, if the page has missed a few" {
+  set_time_limit(120s)
+  tab = open_switched_on()
+  wait(11920ms)
+  DeviceClock.lost += 80ms  // This brings it to the first tick of the call.
+  tab.click("Play the tune of Radio Marram")
+  wait(1s)
+  expect advice(tab) == "Your practice oscillator is drowning it out."
+  expect notes_shown(tab) == 0
 }

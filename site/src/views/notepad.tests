@@ -1,8 +1,7 @@
 import test_tabs { BrowserTab, becomes_true, css, open_tab, role, wait }
-import ../state/device { DeviceClock }
 import ./helpers {
-  StallingClock, advice, heading, hear_first_tune, notes_shown, on_night, open_before_call,
-  open_switched_on, open_with_cards,
+  advice, heading, hear_first_tune, notes_shown, on_night, open_before_call, open_switched_on,
+  open_with_cards,
 }
 
 with test_tabs
@@ -141,79 +140,6 @@ test "a listener who wakes partway through a tune has missed its first notes" {
   expect notes_shown(tab) == 1
 }
 
-test "ticks that a late page missed while the set was off aren't taken down afterward"
-    with DeviceClock = StallingClock {} {
-  set_time_limit(120s)
-  tab = open_tab("/")
-  tab.set_frame_rate(5)
-  wait(12s)
-  DeviceClock.lost += 1200ms  // This brings it to the fourth note.
-  tab.click("Switch on and listen")
-  wait(200ms)
-  expect notes_shown(tab) == 1
-}
-
-test "ticks that a late page missed while it was tuned away aren't taken down afterward"
-    with DeviceClock = StallingClock {} {
-  set_time_limit(120s)
-  tab = open_switched_on()
-  tab.type("Tuning", "6173000")
-  wait(12s)
-  DeviceClock.lost += 1200ms  // This brings it to the fourth note.
-  tab.type("Tuning", "6165000")
-  wait(200ms)
-  expect notes_shown(tab) == 1
-}
-
-// Each of these can keep Radio Karafuu from being heard, until it's used again.
-type Control = switch | dial | practice
-
-fn toggle(tab: BrowserTab, control: Control) {
-  match control {
-    :switch => tab.click("Power")
-    :dial =>
-      tab.type("Tuning", if tab.value("Tuning") == "6165000" { "6173000" } else { "6165000" })
-    :practice => tab.click("Play the tune of Radio Marram")
-  }
-}
-
-test "a page that stalls takes down just what was heard, whichever control is used and when"
-    with DeviceClock = StallingClock {} {
-  set_time_limit(240s)
-  control = each(Control.switch, Control.dial, Control.practice)
-  (hears_at_first, stalls_first) = (each(false, true), each(false, true))
-  tab = open_before_call(10)
-  if not hears_at_first { toggle(tab, control) }
-  wait(80ms)
-
-  // The stall covers three whole notes, and ends in the fourth.
-  if not stalls_first { toggle(tab, control) }
-  DeviceClock.lost += 1600ms
-  if stalls_first { toggle(tab, control) }
-  wait(80ms)
-
-  // Bring the station's page of the notepad back, without hearing any more.
-  if tab.attribute("Power", "aria-pressed") == "true" { tab.click("Power") }
-  tab.type("Tuning", "6165000")
-  hears_during_stall = hears_at_first == stalls_first
-  expect notes_shown(tab) == if hears_during_stall { 4 } else if hears_at_first { 0 } else { 1 }
-}
-
-test "a practice tune that was heard during a stall is in the picture, though it's then stopped"
-    with DeviceClock = StallingClock {} {
-  set_time_limit(120s)
-  tab = open_tab("/")
-  tab.set_frame_rate(5)
-  tab.type("Tuning", "6173000")
-  tab.click("Play the tune of Radio Marram")
-  DeviceClock.lost += 1600ms
-  tab.click("Play the tune of Radio Marram")
-  wait(400ms)
-  middle = tab.bounding_box(css(".waterfall")).width / 2.0
-  expect tab.color_at(css(".waterfall"), middle, 2.0).r < 70
-  expect tab.color_at(css(".waterfall"), middle, 40.0).r > 200
-}
-
 test "a whole tune waits for its name between stations, and isn't mixed up with the next" {
   set_time_limit(120s)
   tab = hear_first_tune()
@@ -326,18 +252,6 @@ test "nothing is taken down under a practice tune, which stops when the dial is 
   tab.type("Tuning", "6134000")
   wait(100ms)
   expect advice(tab) == "That's its signature tune. Stay tuned while it's taken down…"
-}
-
-test "a practice tune drowns out its first tick too, if the page has missed a few"
-    with DeviceClock = StallingClock {} {
-  set_time_limit(120s)
-  tab = open_switched_on()
-  wait(11920ms)
-  DeviceClock.lost += 80ms  // This brings it to the first tick of the call.
-  tab.click("Play the tune of Radio Marram")
-  wait(1s)
-  expect advice(tab) == "Your practice oscillator is drowning it out."
-  expect notes_shown(tab) == 0
 }
 
 test "a higher note is drawn higher, and a longer one longer" {
