@@ -1,3 +1,4 @@
+// Earning stamps, keeping them, and what the cards and the notepad show of them.
 import test_tabs { css, open_tab, wait }
 import ./helpers {
   advice, clock, frequency, hear_first_tune, is_owed, news, on_night, open_at, open_with_cards,
