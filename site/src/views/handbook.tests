@@ -135,6 +135,7 @@ test "Wake me dozes to five minutes before a call, and keeps an unknown frequenc
   expect frequency(tab) == "6,165.0"
   expect read(tab, "Radio Frangipani", ".muted") == "6,250–6,300"
   expect not tab.screen().contains("6,290")
+  expect tab.attribute("Power", "aria-pressed") == "false"
 }
 
 test "Wake me tunes to a station whose card is held, and doesn't doze if the call is near" {
